@@ -1,0 +1,28 @@
+import ./units { Amount }
+
+data Sample { name: Name, amps: Amount }
+Sample is csv.Csv
+
+fn samples(text: Str) -> List<Row<Sample>> { Sheet { name: "a.csv", text }.rows<Sample>() }
+
+fn mistake_in(text: Str) -> Text {
+  _ = samples(text) catch e { return "{e.file}:{e.line}: {e.message}" }
+  "none"
+}
+
+test "reads what a spreadsheet writes" {
+  expect samples("\u{feff}Amps, note , NAME\r\n,,\r\n\r\n 1.5 ,x,\"hall, east\"\r\n")
+    == [Row { line: 4, cells: Sample { name: "hall, east", amps: 1.5 } }]
+}
+
+test "a mistake has its file, line and column" {
+  expect mistake_in("") == "a.csv:1: there's no column called name"
+  expect mistake_in("name\n") == "a.csv:1: there's no column called amps"
+  expect mistake_in("name,amps\na,1\nb,-1\n") == "a.csv:3: amps: must be from 0 to 1,000,000"
+  expect mistake_in("name,amps\na,1.00001\n")
+    == "a.csv:2: amps: must be a number with at most 4 decimal places"
+  expect mistake_in("name,amps\na,1,5\n")
+    == "a.csv:2: a row has a different number of cells than the header"
+  expect mistake_in("name,amps\n{each("", "a\u{1b}b", "\"a\nb\"")},1\n")
+    == "a.csv:2: name: can't be blank or hold a control character"
+}
