@@ -1,0 +1,69 @@
+const header = "run,fed_from,length_m,load_a,method,ambient_c,bundled_with\n"
+
+// Each link is "run,fed_from".
+fn linked(links: [Str]) -> Wiring {
+  read(Sheet { name: "runs.csv", text: header + links.map(link => "{link},1,1,C,30,0\n").join("") })
+}
+
+fn mistake_in(links: [Str]) -> Text {
+  _ = linked(links) catch e { return "{e.line}: {e.message}" }
+  "none"
+}
+
+test "each column goes to its field" {
+  expect read(Sheet { name: "runs.csv", text: header + "oven,supply,12.5,28,B,-5,2\n" }).runs == [
+    Run {
+      name: "oven",
+      feeder: none,
+      length: 12.5,
+      load: 28,
+      method: "B",
+      ambient: -5,
+      bundled_with: 2,
+    },
+  ]
+}
+
+test "rows in any order come out in the order of the tree" {
+  wiring = linked(["lamp,floor", "main,supply", "shed,supply", "floor,main", "lift,main"])
+  expect wiring.runs.map(run => "{run.name} {run.feeder else -1}").join(", ")
+    == "main -1, floor 0, lamp 1, lift 0, shed -1"
+  expect "{wiring.branches()}" == "[[1, 3], [2], [], [], []]"
+}
+
+test "what isn't a tree is refused" {
+  expect mistake_in([]) == "1: there are no runs"
+  expect mistake_in(["a,supply", "a,supply"]) == "3: run a is already on line 2"
+  expect mistake_in(["supply,supply"]) == "2: a run can't be called supply"
+  expect mistake_in(["a,b"]) == `2: run a is fed from b, which is neither a run nor "supply"`
+  expect mistake_in(["a,a"]) == "2: run a never reaches the supply, since its feeders form a loop"
+  expect mistake_in(["a,supply", "b,c", "c,b"])
+    == "3: run b never reaches the supply, since its feeders form a loop"
+}
+
+type Pick = Int where 0 <= it <= 5
+
+test "every run is kept, with the feeder that it names" (picks: List<Pick>) {
+  names = picks.map(pick => if pick < picks.size { "r{pick}" } else { "supply" })
+  links = List.filled_by(names.size, row => "r{row},{names[row]}")
+  wiring = linked(links.map(link => link[..])) catch _ {
+    // Then there's no run, or some run is still on a run after more steps than there are runs.
+    var positions = List.filled_by(picks.size, row => row)
+    for _ in picks {
+      positions = positions.filter(at => picks[at] < picks.size).map(at => Int(picks[at]))
+    }
+
+    expect picks.is_empty() or not positions.is_empty()
+    return
+  }
+
+  found = wiring.runs.map(run => {
+    if run.feeder is some(above) {
+      "{run.name},{wiring.runs[above].name}"
+    } else {
+      "{run.name},supply"
+    }
+  })
+
+  expect found.sorted() == links.sorted()
+}
