@@ -1,0 +1,25 @@
+// Small tables that the tests of several modules share. Each argument is the rows of a file.
+import ./sheet { Sheet }
+import ./tables { Sheets, Tables }
+
+pub data TableRows {
+  cables: Text = "C,1.5,18,30\nC,2.5,27,18\nC,4,36,11\nC,6,46,7\nC,10,63,4\nC,16,85,2.5\n",
+  temperature: Text = "*,30,30,1\n*,40,40,0.8\n*,60,60,0.5\n",
+  grouping: Text = "*,0,0,1\n*,1,1,0.8\n*,5,5,0.5\n",
+  breakers: Text = "B6,6\nB16,16\nB20,20\nB32,32\nM40,40\nM63,63\n",
+  coordination: Text = "M40,B6\nM40,B16\nM63,B6\nM63,B16\nM63,B20\nM63,B32\nM63,M40\n",
+}
+
+pub fn TableRows.sheets(self) -> Sheets {
+  Sheets {
+    cables: sheet("cables.csv", "method,size_mm2,capacity_a,mv_per_a_m", @cables),
+    temperature: sheet("temperature.csv", "method,from_c,to_c,factor", @temperature),
+    grouping: sheet("grouping.csv", "method,from_bundled,to_bundled,factor", @grouping),
+    breakers: sheet("breakers.csv", "breaker,rating_a", @breakers),
+    coordination: sheet("coordination.csv", "upstream,downstream", @coordination),
+  }
+}
+
+pub fn TableRows.read(self) -> Tables { tables.read(@sheets()) }
+
+fn sheet(name: Str, header: Str, rows: Str) -> Sheet { Sheet { name, text: "{header}\n{rows}" } }
