@@ -1,6 +1,9 @@
-// Small tables that the tests of several modules share. Each argument is the rows of a file.
+// Small tables that the tests of several modules share. Each field is the rows of a file.
+import ./schedule { Job }
 import ./sheet { Sheet }
 import ./tables { Sheets, Tables }
+import ./units { Amount }
+import ./wiring
 
 pub data TableRows {
   cables: Text = "C,1.5,18,30\nC,2.5,27,18\nC,4,36,11\nC,6,46,7\nC,10,63,4\nC,16,85,2.5\n",
@@ -21,5 +24,18 @@ pub fn TableRows.sheets(self) -> Sheets {
 }
 
 pub fn TableRows.read(self) -> Tables { tables.read(@sheets()) }
+
+// Each run is "run,fed_from,length_m,load_a,method,ambient_c,bundled_with".
+pub fn runs_sheet(runs: [Str]) -> Sheet {
+  sheet("runs.csv", "run,fed_from,length_m,load_a,method,ambient_c,bundled_with", runs.join("\n"))
+}
+
+pub fn job(runs: [Str], volts: Amount = 100, rows: TableRows = TableRows {}) -> Job {
+  Job {
+    wiring: wiring.read(runs_sheet(runs)),
+    tables: rows.read(),
+    max_drop: units.femtovolts(volts),
+  }
+}
 
 fn sheet(name: Str, header: Str, rows: Str) -> Sheet { Sheet { name, text: "{header}\n{rows}" } }
