@@ -56,6 +56,7 @@ spec fn is_coordinated(tables: Tables, run: Run, lines: [Line], line: Line) -> B
 // The drop from the supply to the far end of a run, in femtovolts.
 spec fn drop_to(runs: [Run], lines: [Line], at: Int) -> Int {
   decreases max(at, 0)
+
   if not (0 <= at < runs.size and at < lines.size) { return 0 }
   run = runs[at]
   own = run.load.units * run.length.units * lines[at].cable.mv_per_amp_metre.units

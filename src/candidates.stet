@@ -1,0 +1,94 @@
+// What the tables offer each run on its own, before coordination and voltage drop tie the runs
+// together.
+import ./factors { Lookup }
+import ./problems { Cause, Gap, Problem, Unsolvable }
+import ./schedule { Job }
+import ./tables { Cable, Tables }
+import ./units { Factor, Femtovolts, Picoamps, Positive }
+import ./wiring { Run }
+
+pub data Candidates {
+  run: read Run,
+  cables: [Cable],  // Smallest first.
+  heat: Factor,
+  grouping: Factor,
+  lowest_rating: Positive,  // Of the breakers that are rated for the load.
+}
+
+pub fn Candidates.capacity(self, cable: Cable) -> Picoamps {
+  units.derated(cable.capacity, @heat, @grouping)
+}
+
+pub fn Candidates.carries(self, cable: Cable, amps: Positive) -> Bool {
+  units.picoamps(amps) <= @capacity(cable)
+}
+
+pub fn Candidates.drop_along(self, cable: Cable) -> Femtovolts {
+  units.voltage_drop(@run.load, @run.length, cable.mv_per_amp_metre)
+}
+
+// The least that this run can drop under a breaker, or none if that breaker can't protect it.
+// Nothing assumes that a larger size is better, since a table needn't say so.
+pub fn Candidates.least_drop(self, rating: Positive) -> Femtovolts? {
+  if rating < @run.load { return none }
+  @cables.filter(cable => @carries(cable, rating)).map(cable => @drop_along(cable)).min()
+}
+
+// Fails with the problems of all the runs, so that the user can mend them in one go.
+pub fn for_each_run(job: Job) -> List<Candidates> {
+  var found = List<Candidates>(), problems = List<Problem>()
+  for run in job.wiring.runs {
+    var causes = List<Cause>()
+    if for_run(job.tables, run, edit causes) is some(candidates) { found.push(candidates) }
+    for cause in take causes { problems.push(Problem { run: run.name, cause }) }
+  }
+
+  if not problems.is_empty() { fail Unsolvable { problems } }
+  found
+}
+
+// Returns none only after adding a cause.
+fn for_run(tables: Tables, run: Run, edit causes: List<Cause>) -> Candidates? {
+  cables = tables.cables_for(run.method)
+  if tables.blanks.get(run.method) is some(blank) {
+    causes.push(:blank_cell(run.method, blank))
+  } else if cables.is_empty() {
+    causes.push(:no_method(run.method))
+  }
+
+  heat = factors.look_up(tables.temperature, run.method, run.ambient)
+  if gap_in(heat) is some(gap) { causes.push(:no_heat_factor(gap, run.method, run.ambient)) }
+
+  grouping = factors.look_up(tables.grouping, run.method, run.bundled_with)
+  if gap_in(grouping) is some(gap) {
+    causes.push(:no_grouping_factor(gap, run.method, run.bundled_with))
+  }
+
+  lowest = tables.breakers.first_where(breaker => breaker.rating >= run.load)
+  if lowest is none { causes.push(:no_breaker(run.load)) }
+
+  if not causes.is_empty() { return none }
+  (:found(heat_factor), :found(grouping_factor), some(breaker)) =
+    (heat, grouping, lowest) else panic("each gap adds a cause")
+  candidates = Candidates {
+    run,
+    cables,
+    heat: heat_factor,
+    grouping: grouping_factor,
+    lowest_rating: breaker.rating,
+  }
+
+  best = cables.map(cable => candidates.capacity(cable)).max() else panic("there's a cable")
+  if best < units.picoamps(breaker.rating) {
+    causes.push(:no_cable(run.load, breaker.rating, best))
+    return none
+  }
+
+  candidates
+}
+
+table gap_in(lookup: Lookup) -> Gap? {
+  :found(_)    => none
+  :missing     => :missing
+  :conflicting => :conflicting
+}

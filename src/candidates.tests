@@ -1,0 +1,44 @@
+import ./samples { TableRows }
+
+fn problems_with(runs: [Str], rows: TableRows = TableRows {}) -> Text {
+  _ = for_each_run(samples.job(runs, rows: rows)) catch Unsolvable(e) {
+    return e.problems.map(problem => problem.message()).join("\n")
+  }
+
+  "none"
+}
+
+test "a breaker has to lie between the load and both deratings" {
+  job = samples.job(["a,supply,10,7,C,40,5"])
+  candidates = for_each_run(job)[0]
+  expect (candidates.heat, candidates.grouping, candidates.lowest_rating) == (0.8, 0.5, 16)
+  expect candidates.least_drop(6.9999) is none and candidates.least_drop(34.0001) is none
+  expect candidates.least_drop(each(7, 34)) == units.femtovolts(0.175)
+}
+
+test "every run that lacks a value is named, with all that it lacks" {
+  expect problems_with(["a,supply,1,1,X,35,2", "b,a,1,1,C,30,0", "c,a,1,64,C,30,0"]) == """
+    run a: cables.csv has no cable for method X
+    run a: temperature.csv has no factor for 35 °C by method X
+    run a: grouping.csv has no factor for a cable bundled with 2 by method X
+    run c: no breaker is rated for its load of 64 A
+    """
+}
+
+test "a blank cell stops only the runs of its method" {
+  rows = TableRows { cables: "B,1.5,17,\nB,4,32,11\nC,4,36,11\n" }
+  expect problems_with(["a,supply,1,1,C,30,0", "b,supply,1,1,B,30,0"], rows)
+    == "run b: cables.csv has no mv_per_a_m for 1.5 mm² by method B"
+}
+
+test "factors that conflict aren't chosen between" {
+  expect problems_with(["a,supply,1,1,C,30,0"], TableRows {
+    temperature: "*,25,30,1\n*,30,35,0.9\n",
+  }) == "run a: temperature.csv has conflicting factors for 30 °C by method C"
+}
+
+test "a cable that carries the load but not its breaker doesn't fit" {
+  expect problems_with(["a,supply,1,41,C,60,0"])
+    == "run a: its load of 41 A needs a 63 A breaker, "
+      + "but no cable carries more than 42.50 A after derating"
+}

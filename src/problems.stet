@@ -1,0 +1,37 @@
+// The reasons that well-formed files may still have no schedule. Each one names a run.
+import ./tables { Blank }
+import ./units { Amount, Number, Picoamps, Positive, number_text }
+
+pub data Unsolvable { problems: List<Problem> }
+pub data Problem { run: Text, cause: Cause }
+
+pub type Cause =
+  | no_method(method: Text)
+  | blank_cell(method: Text, blank: Blank)
+  | no_heat_factor(gap: Gap, method: Text, ambient: Number)
+  | no_grouping_factor(gap: Gap, method: Text, bundled_with: Size)
+  | no_breaker(load: Amount)
+  | no_cable(load: Amount, rating: Positive, best: Picoamps)
+
+pub table Gap | words: Str {
+  missing     | "no factor"
+  conflicting | "conflicting factors"
+}
+
+pub fn Problem.message(self) -> Text { "run {@run}: {@cause.explanation()}" }
+
+fn Cause.explanation(self) -> Text {
+  match self {
+    :no_method(method) => "cables.csv has no cable for method {method}"
+    :blank_cell(method, blank) =>
+      "cables.csv has no {blank.column} for {number_text(blank.size)} mm² by method {method}"
+    :no_heat_factor(gap, method, ambient) =>
+      "temperature.csv has {gap.words} for {number_text(ambient)} °C by method {method}"
+    :no_grouping_factor(gap, method, count) =>
+      "grouping.csv has {gap.words} for a cable bundled with {count} by method {method}"
+    :no_breaker(load) => "no breaker is rated for its load of {number_text(load)} A"
+    :no_cable(load, rating, best) =>
+      "its load of {number_text(load)} A needs a {number_text(rating)} A breaker, "
+        + "but no cable carries more than {units.capacity_text(best)} A after derating"
+  }
+}
