@@ -12,6 +12,8 @@ pub type Cause =
   | no_grouping_factor(gap: Gap, method: Text, bundled_with: Size)
   | no_breaker(load: Amount)
   | no_cable(load: Amount, rating: Positive, best: Picoamps)
+  | no_pair(upstream: List<Text>, branch: Text, downstream: List<Text>)
+  | no_shared_breaker(upstream: List<Text>)
 
 pub table Gap | words: Str {
   missing     | "no factor"
@@ -33,5 +35,10 @@ fn Cause.explanation(self) -> Text {
     :no_cable(load, rating, best) =>
       "its load of {number_text(load)} A needs a {number_text(rating)} A breaker, "
         + "but no cable carries more than {units.capacity_text(best)} A after derating"
+    :no_pair(upstream, branch, downstream) =>
+      "no breaker that suits it ({upstream.join(", ")}) coordinates with one that suits "
+        + "its branch {branch} ({downstream.join(", ")})"
+    :no_shared_breaker(upstream) =>
+      "no breaker that suits it ({upstream.join(", ")}) coordinates with all its branches at once"
   }
 }

@@ -1,0 +1,108 @@
+// Chooses every run's breaker. A pass up the tree finds which breakers leave a way to finish each
+// subtree, and a pass down takes the lowest rated of those, so it never meets a dead end.
+import ./candidates { Candidates }
+import ./problems { Cause, Problem, Unsolvable }
+import ./schedule { Job }
+import ./tables { Breaker }
+import ./units { Femtovolts }
+
+// For one run, and each breaker in the table: how low the drop from the start of the run to its
+// worst outlet can be made under that breaker. It's none if the breaker can't be used there.
+type Outlook = List<Femtovolts?>
+
+// Returns each run's breaker, as a position in the table. If any choice of breakers lets cables
+// meet the limit on voltage drop, this one does. Otherwise it's a choice that comes closest.
+pub fn choose(job: Job, candidates: [Candidates]) -> List<Size> {
+  breakers = job.tables.breakers
+  outlooks = look_ahead(job, candidates)
+
+  var chosen = List<Size>(), left_below = List<Femtovolts>()
+  for at, run in job.wiring.runs {
+    outlook = outlooks[at]
+    allowance = if run.feeder is some(feeder) {
+      left_below[feeder]
+    } else {
+      max(job.max_drop, outlook.filter_map(drop => drop).min() else panic("a breaker is usable"))
+    }
+
+    above = run.feeder.map(feeder => chosen[feeder])
+    breaker = lowest_usable(breakers, above, outlook, allowance)
+      else panic("the feeder's outlook allowed for this run")
+    own_drop = candidates[at].least_drop(breakers[breaker].rating) else panic("it's usable")
+    chosen.push(breaker)
+    left_below.push(allowance - own_drop)
+  }
+
+  chosen
+}
+
+fn lowest_usable(
+  breakers: [Breaker],
+  above: Size?,
+  outlook: Outlook,
+  allowance: Femtovolts,
+) -> Size? {
+  for breaker, least_drop in outlook {
+    if above is some(upstream) and not breakers[upstream].downstream.has(breaker) { continue }
+    if least_drop is some(drop) and drop <= allowance { return breaker }
+  }
+
+  none
+}
+
+fn look_ahead(job: Job, candidates: [Candidates]) -> List<Outlook> {
+  breakers = job.tables.breakers
+  var outlooks = List.filled(candidates.size, Outlook()), problems = List<Problem>()
+  for at, all_branches in reverse job.wiring.branches() {
+    // A branch with no usable breaker has been reported, and isn't held against its feeder too.
+    branches = all_branches.filter(branch => has_usable(outlooks[branch]))
+    outlook = breakers.map(breaker => {
+      var below: Femtovolts = 0
+      own_drop = try candidates[at].least_drop(breaker.rating)
+      for branch in branches {
+        below = max(below, try least_under(breaker, outlooks[branch]))
+      }
+
+      some(own_drop + below)
+    })
+
+    if not has_usable(outlook) {
+      for cause in reverse explain(job, candidates[at], branches, outlooks) {
+        problems.push(Problem { run: candidates[at].run.name, cause })
+      }
+    }
+
+    outlooks[at] = outlook
+  }
+
+  if not problems.is_empty() { fail Unsolvable { problems: problems.reversed() } }
+  outlooks
+}
+
+fn has_usable(outlook: Outlook) -> Bool { outlook.any(drop => drop is not none) }
+
+// The best of a branch's outlook, among the breakers that coordinate below `upstream`.
+fn least_under(upstream: Breaker, branch: Outlook) -> Femtovolts? {
+  upstream.downstream.filter_map(breaker => branch[breaker]).min()
+}
+
+// Says why no breaker is usable on a feeder: by the branches that rule out all of its breakers, or
+// else because each breaker is ruled out by a different branch.
+fn explain(job: Job, feeder: Candidates, branches: [Size], outlooks: [Outlook]) -> List<Cause> {
+  breakers = job.tables.breakers
+  suited = breakers.filter(breaker => feeder.least_drop(breaker.rating) is not none)
+  upstream = suited.map(breaker => breaker.name)
+
+  var causes = List<Cause>()
+  for branch in branches {
+    if suited.any(breaker => least_under(breaker, outlooks[branch]) is not none) { continue }
+    var downstream = List<Text>()
+    for at, breaker in breakers {
+      if outlooks[branch][at] is not none { downstream.push(breaker.name) }
+    }
+
+    causes.push(:no_pair(upstream, job.wiring.runs[branch].name, downstream))
+  }
+
+  if causes.is_empty() { [:no_shared_breaker(upstream)] } else { causes }
+}
