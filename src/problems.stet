@@ -1,6 +1,6 @@
 // The reasons that well-formed files may still have no schedule. Each one names a run.
 import ./tables { Blank }
-import ./units { Amount, Number, Picoamps, Positive, number_text }
+import ./units { Amount, Femtovolts, Number, Picoamps, Positive, number_text }
 
 pub data Unsolvable { problems: List<Problem> }
 pub data Problem { run: Text, cause: Cause }
@@ -14,6 +14,7 @@ pub type Cause =
   | no_cable(load: Amount, rating: Positive, best: Picoamps)
   | no_pair(upstream: List<Text>, branch: Text, downstream: List<Text>)
   | no_shared_breaker(upstream: List<Text>)
+  | too_much_drop(least: Femtovolts, limit: Femtovolts)
 
 pub table Gap | words: Str {
   missing     | "no factor"
@@ -40,5 +41,8 @@ fn Cause.explanation(self) -> Text {
         + "its branch {branch} ({downstream.join(", ")})"
     :no_shared_breaker(upstream) =>
       "no breaker that suits it ({upstream.join(", ")}) coordinates with all its branches at once"
+    :too_much_drop(least, limit) =>
+      "the drop from the supply is {units.drop_text(least)} V with the best cables all the way, "
+        + "and the limit is {units.limit_text(limit)} V"
   }
 }

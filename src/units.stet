@@ -46,6 +46,10 @@ pub fn drop_text(drop: Femtovolts) -> Text {
   fixed_point(-(-drop).floor_div(femtovolts_per_volt / 1000), places: 3)
 }
 
+pub fn limit_text(limit: Femtovolts) -> Text {
+  fixed_point(limit, places: 15).without_trailing_zeros()
+}
+
 fn fixed_point(steps: i128, places: Int) -> Text {
   require steps >= 0
 
@@ -60,3 +64,4 @@ expect drop_text(femtovolts(4.5001)) == "4.501" and drop_text(femtovolts(4.5)) =
 expect drop_text(0) == "0.000" and drop_text(1) == "0.001"
 expect drop_text(voltage_drop(1_000_000, 1_000_000, 1_000_000)) == "1000000000000000.000"
 expect number_text(2.5) == "2.5" and number_text(100) == "100" and number_text(0) == "0"
+expect limit_text(femtovolts(4.9799)) == "4.9799" and limit_text(femtovolts(10)) == "10"
