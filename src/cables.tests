@@ -1,6 +1,8 @@
+import random
 import ./breakers
 import ./candidates { for_each_run }
 import ./samples { TableRows, job }
+import ./schedule { Line, certify }
 
 // Returns the cables' sizes, or else the problems.
 fn outcome(given: Job) -> Text {
@@ -53,4 +55,28 @@ test "each outlet that can't be reached within the limit is named" {
     run a: the drop from the supply is 1.000 V with the best cables all the way, and the limit is 0.9 V
     run c: the drop from the supply is 1.250 V with the best cables all the way, and the limit is 0.9 V
     """
+}
+
+// The model's buildings are too small for thinning to leave a cable oversized, and these aren't.
+test "after heavy thinning of a deep tree, no cable can be made smaller" {
+  rows = TableRows { breakers: "B16,16\n", coordination: "B16,B16\n" }
+  for seed in 0..200 {
+    var rng = random.new(seed)
+    runs = List.filled_by(20, at => {
+      fed_from = if at == 0 { "supply" } else { "r{max(at - 1 - rng.below(3), 0)}" }
+      "r{at},{fed_from},{1 + rng.below(10)},{1 + rng.below(16)},C,30,0"
+    })
+
+    given = job(runs.map(run => run[..]), 8, rows)
+    ratings = given.wiring.runs.map(_ => given.tables.breakers[0].rating)
+    lines = choose(given, for_each_run(given), ratings, detail: 2)
+      .map(cable => Line { cable, breaker: 0, heat: 1, grouping: 1 })
+    expect certify(given, lines) is not none
+    for at, line in lines {
+      var shrunk = copy lines
+      shrunk[at].cable =
+        given.tables.cables_for("C").last_where(each => each.size < line.cable.size) else continue
+      expect certify(given, shrunk) is none
+    }
+  }
 }
