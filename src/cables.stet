@@ -25,8 +25,7 @@ pub fn choose(
 ) -> List<Cable> {
   ladders = List.filled_by(candidates.size, at => ladder(candidates[at], ratings[at]))
   check_reach(job, ladders)
-  cheapest = spend_allowance(job, ladders, tradeoffs_below(job, ladders, detail))
-  shrink(job, ladders, cheapest).map(rung => rung.cable)
+  spend_allowance(job, ladders, tradeoffs_below(job, ladders, detail))
 }
 
 fn ladder(candidates: Candidates, rating: Positive) -> Ladder {
@@ -74,41 +73,22 @@ fn tradeoffs_below(job: Job, ladders: [Ladder], detail: Size) -> List<Tradeoff> 
 }
 
 // Goes down the tree, and gives each run the rung that's cheapest together with all that it feeds.
-fn spend_allowance(job: Job, ladders: [Ladder], below: [Tradeoff]) -> List<Rung> {
-  descend(job, (at, allowance) => {
+//
+// No cable can then be made smaller on its own, which the deciding constraints rely on. That holds
+// even after thinning: branches end up dropping at least as much as the point that their feeder
+// counted on, so if a lower rung still fitted, it would have fitted with that point and won.
+fn spend_allowance(job: Job, ladders: [Ladder], below: [Tradeoff]) -> List<Cable> {
+  var cables = List<Cable>(), left_below = List<Femtovolts>()
+  for at, run in job.wiring.runs {
+    allowance = if run.feeder is some(feeder) { left_below[feeder] } else { job.max_drop }
     totals = ladders[at].filter_map(rung => {
       some((rung.cost.copper + try below[at].least_copper(allowance - rung.cost.drop), rung))
     })
 
-    cheapest = totals.min_by(((copper, _)) => copper) else panic("the feeder left enough")
-    cheapest.1
-  })
-}
-
-// Thinning can leave a cable larger than it has to be. After this pass, no cable can be made
-// smaller on its own, which the deciding constraints rely on.
-fn shrink(job: Job, ladders: [Ladder], rungs: [Rung]) -> List<Rung> {
-  var worst_below = List.filled(rungs.size, i128(0))
-  for at, run in reverse job.wiring.runs {
-    feeder = run.feeder else continue
-    worst_below[feeder] = max(worst_below[feeder], rungs[at].cost.drop + worst_below[at])
+    (_, cheapest) = totals.min_by(((copper, _)) => copper) else panic("the feeder left enough")
+    cables.push(cheapest.cable)
+    left_below.push(allowance - cheapest.cost.drop)
   }
 
-  descend(job, (at, allowance) => {
-    ladders[at].first_where(rung => rung.cost.drop + worst_below[at] <= allowance)
-      else panic("the rung that it has is within the limit")
-  })
-}
-
-// Calls `pick` for each run, feeders first, with the drop that the runs above it have left over.
-fn descend(job: Job, pick: fn(Size, Femtovolts) -> Rung) -> List<Rung> {
-  var rungs = List<Rung>(), left_below = List<Femtovolts>()
-  for at, run in job.wiring.runs {
-    allowance = if run.feeder is some(feeder) { left_below[feeder] } else { job.max_drop }
-    rung = pick(at, allowance)
-    left_below.push(allowance - rung.cost.drop)
-    rungs.push(rung)
-  }
-
-  rungs
+  cables
 }

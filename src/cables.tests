@@ -57,7 +57,7 @@ test "each outlet that can't be reached within the limit is named" {
     """
 }
 
-// The model's buildings are too small for thinning to leave a cable oversized, and these aren't.
+// The model's buildings are too small to be thinned at many levels, and these aren't.
 test "after heavy thinning of a deep tree, no cable can be made smaller" {
   rows = TableRows { breakers: "B16,16\n", coordination: "B16,B16\n" }
   for seed in 0..200 {
