@@ -26,6 +26,10 @@ pub fn femtovolts(volts: Amount) -> Femtovolts {
   i128(volts.units) * (femtovolts_per_volt / 10_000)
 }
 
+pub fn percent_of(volts: Positive, percent: Positive) -> Femtovolts {
+  femtovolts(volts) / (100 * 10_000) * percent.units  // The division leaves nothing over.
+}
+
 pub fn derated(capacity: Positive, heat: Factor, grouping: Factor) -> Picoamps {
   i128(capacity.units) * heat.units * grouping.units
 }
