@@ -1,6 +1,6 @@
 Run          Fed from  Size mm²  Breaker  Load A  Rating A  Capacity A  Total drop V  Decided by
 main         supply          25  M100         90       100      112.00         2.363  load
-kitchen      main            10  C63          45        63       63.00         4.739  breaker rating
+kitchen      main            10  C63          45        63       63.00         4.739  breaker rating (breaker raised to coordinate)
 oven         kitchen          6  B32          28        32       38.00         6.374  breaker rating
 counter      kitchen          4  B20          19        20       21.00         7.665  grouping
 workshop     main            25  C40          40        40      112.00         6.563  voltage drop to yard-lights

@@ -41,7 +41,12 @@ fn cell(sized: Sizing, at: Size, column: Column) -> Text {
     :derated_capacity_a =>
       units.capacity_text(units.derated(line.cable.capacity, line.heat, line.grouping))
     :total_drop_v => units.drop_text(sized.schedule.total_drops[at])
-    :decided_by => constraint_text(sized.constraints[at], runs)
+    :decided_by => {
+      constraint = sized.constraints[at]
+      needs_note = sized.is_breaker_raised[at] and constraint is not :coordination
+      constraint_text(constraint, runs)
+        + if needs_note { " (breaker raised to coordinate)" } else { "" }
+    }
   }
 }
 

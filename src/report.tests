@@ -7,7 +7,7 @@ test "the table has a line for each run, in the order of the tree" {
   ]
   expect as_table(size(job(runs, 4.5))) == """
     Run    Fed from  Size mm²  Breaker  Load A  Rating A  Capacity A  Total drop V  Decided by
-    main   supply          10  M40          30        40       63.00         1.200  voltage drop to far
+    main   supply          10  M40          30        40       63.00         1.200  voltage drop to far (breaker raised to coordinate)
     far    main            16  B16          10        16       85.00         4.200  voltage drop to far
     küche  main           2.5  B16        15.5        16       17.28         1.479  heat and grouping
 

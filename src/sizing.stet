@@ -17,7 +17,12 @@ pub type Constraint =
   | coordination  // It carries that breaker, but not the higher one that coordination called for.
   | voltage_drop(outlet: Size)  // It would put this outlet over the limit.
 
-pub data Sizing { schedule: Schedule, constraints: List<Constraint> }
+// The lists have an item for each run.
+pub data Sizing {
+  schedule: Schedule,
+  constraints: List<Constraint>,
+  is_breaker_raised: List<Bool>,  // Whether coordination called for more than the load does.
+}
 
 pub fn size(job: Job) -> Sizing {
   claim if succeeds { identical(result.schedule.job, job) }
@@ -40,7 +45,8 @@ pub fn size(job: Job) -> Sizing {
     deciding_constraint(candidates[at], lines[at].cable, ratings[at], outlets[at])
   })
 
-  Sizing { schedule: checked, constraints }
+  is_breaker_raised = List.filled_by(lines.size, at => ratings[at] > candidates[at].lowest_rating)
+  Sizing { schedule: checked, constraints, is_breaker_raised }
 }
 
 fn deciding_constraint(
