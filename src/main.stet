@@ -20,6 +20,7 @@ data Options {
   tables: cli.File,
   max_drop: Text,      // the most drop from the supply to any outlet, as in 9.2V or 4%
   voltage: Positive?,  // the supply's voltage, if the limit is a percentage
+  csv: Bool,           // print the schedule as CSV
 }
 
 Options is cli.Cli {
@@ -71,12 +72,15 @@ fn main() -> u8 {
     }
   }
 
+  for warning in job.wiring.warnings() { io.print_error("{program}: warning: {warning}") }
+
   sized = sizing.size(job) catch Unsolvable(unsolvable) {
     lines = unsolvable.problems.map(problem => "  {problem.message()}")
     return stop(:no_schedule, "there is no schedule, because:\n{lines.join("\n")}")
   }
 
-  io.with_stdout(add => add(report.as_table(sized))) catch e {
+  output = if options.csv { report.as_csv(sized) } else { report.as_table(sized) }
+  io.with_stdout(add => add(output)) catch e {
     return stop(:output_lost, "the output is incomplete: {e}")
   }
 

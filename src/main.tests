@@ -38,6 +38,8 @@ test "prints the schedule" with scenarios {
   with_house(() => {
     expect run_command("{command} 4.6V") == CommandResult { stdout }
     expect run_command("{command} 2% --voltage 230") == CommandResult { stdout }
+    expect run_command("{command} 4.6V --csv").stdout
+      .ends_with("\nlamp,main,2.5,B16,10,16,27.00,3.900,voltage drop to lamp\n")
   })
 }
 
@@ -48,6 +50,15 @@ test "names the runs and prints no schedule if a value is missing" with scenario
         run main: temperature.csv has no factor for 31 °C by method C
         run lamp: grouping.csv has no factor for a cable bundled with 2 by method C
       """)
+  })
+}
+
+test "warns of a feeder with less load than one of its branches" with scenarios {
+  with_runs(["main,supply,1,5,C,30,0", "a,main,1,6,C,30,0", "b,main,1,9.5,C,30,0"], () => {
+    outcome = run_command("{command} 5V")
+    expect outcome.exit_code == 0 and outcome.stdout.starts_with("Run")
+    expect outcome.stderr
+      == "cable-schedule: warning: run main has a load of 5 A, but its branch b alone draws 9.5 A\n"
   })
 }
 

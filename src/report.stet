@@ -1,4 +1,5 @@
-// Lays out a schedule for people to read.
+// Lays out a schedule, for a terminal or for a spreadsheet.
+import csv
 import unicode { Align }
 import ./sizing { Constraint, Sizing }
 import ./units { number_text }
@@ -20,6 +21,13 @@ pub fn as_table(sized: Sizing) -> Text {
   header: List<Text> = Column.all.map(column => copy column.title)
   body = unicode.format_table([header] + rows(sized), Column.all.map(column => column.align))
   "{body}\n{summary(sized)}\n"
+}
+
+pub fn as_csv(sized: Sizing) -> Text {
+  var writer = csv.Writer.for_people(',', line_ending: :lf)
+  writer.write_row(Column.all.map(column => copy column.name))
+  for row in rows(sized) { writer.write_row(row) }
+  writer.take_text()
 }
 
 fn rows(sized: Sizing) -> List<List<Text>> {

@@ -15,3 +15,12 @@ test "the table has a line for each run, in the order of the tree" {
 
     """
 }
+
+test "the CSV quotes names, and keeps a spreadsheet from running them" {
+  expect as_csv(size(job([`"hall, east",supply,10,10,C,30,0`, "=1+1,supply,0,0,C,30,0"]))) == """
+    run,fed_from,size_mm2,breaker,load_a,rating_a,derated_capacity_a,total_drop_v,decided_by
+    "hall, east",supply,1.5,B16,10,16,18.00,3.000,smallest size
+    "'=1+1","supply","1.5","B6","0","6","18.00","0.000","smallest size"
+
+    """
+}

@@ -1,7 +1,7 @@
 // The building's wiring: a tree of runs from the supply to the outlets.
 import csv
 import ./sheet { Name, Row, Sheet }
-import ./units { Amount, Number }
+import ./units { Amount, Number, number_text }
 
 // What `fed_from` says for a run at the top of the tree.
 pub const supply = "supply"
@@ -118,4 +118,21 @@ pub fn Wiring.branches(self) -> List<List<Size>> {
   }
 
   branches
+}
+
+// Loads aren't added up, so a feeder whose load was left too low would be sized too small.
+// Diversity can put a feeder below the sum of its branches, but hardly below one of them alone.
+pub fn Wiring.warnings(self) -> List<Text> {
+  var warnings = List<Text>()
+  for at, branches in @branches() {
+    feeder = @runs[at]
+    heaviest = @runs[branches.max_by(branch => @runs[branch].load) else continue]
+    if heaviest.load <= feeder.load { continue }
+    warnings.push(
+      "run {feeder.name} has a load of {number_text(feeder.load)} A, "
+        + "but its branch {heaviest.name} alone draws {number_text(heaviest.load)} A"
+    )
+  }
+
+  warnings
 }

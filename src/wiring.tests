@@ -67,3 +67,7 @@ test "every run is kept, with the feeder that it names" (picks: List<Pick>) {
 
   expect found.sorted() == links.sorted()
 }
+
+test "a feeder may have less load than its branches together" {
+  expect linked(["main,supply", "a,main", "b,main"]).warnings().is_empty()
+}

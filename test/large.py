@@ -1,0 +1,78 @@
+#!/usr/bin/env python3
+# Runs the built program, $PROGRAM, on very large buildings and on the largest numbers that it
+# accepts, and checks each schedule against the rules in exact fractions.
+import csv
+import io
+import os
+import random
+import subprocess
+import time
+from fractions import Fraction
+
+SIZES = [1.5, 2.5, 4, 6, 10, 16, 25, 35, 50, 70, 95, 120, 150, 185, 240, 300, 400, 500, 630]
+RATINGS = [6, 10, 16, 20, 25, 32, 40, 50, 63, 80, 100, 125, 160, 200, 250, 400, 630]
+CABLES = {str(size): (round(15 * size**0.63), f"{44 / size:.4f}") for size in SIZES}
+BREAKERS = {f"{curve}{rating}": rating for rating in RATINGS for curve in "BCD"}
+PAIRS = {(a, b) for a in BREAKERS for b in BREAKERS if BREAKERS[a] >= 1.6 * BREAKERS[b]}
+
+
+def write(name, header, rows):
+    with open(name, "w", newline="") as file:
+        csv.writer(file).writerows([header.split(","), *rows])
+
+
+# Each run is (name, fed_from, length, load), and comes after its feeder.
+def check(title, runs, volts, cables=CABLES, breakers=BREAKERS, pairs=PAIRS, heat="0.87"):
+    write("cables.csv", "method,size_mm2,capacity_a,mv_per_a_m",
+          [("C", size, *values) for size, values in cables.items()])
+    write("temperature.csv", "method,from_c,to_c,factor", [("*", 40, 40, heat)])
+    write("grouping.csv", "method,from_bundled,to_bundled,factor", [("*", 1, 1, 0.8)])
+    write("breakers.csv", "breaker,rating_a", breakers.items())
+    write("coordination.csv", "upstream,downstream", sorted(pairs))
+    write("runs.csv", "run,fed_from,length_m,load_a,method,ambient_c,bundled_with",
+          [(*run, "C", 40, 1) for run in runs])
+
+    started = time.monotonic()
+    command = [os.environ["PROGRAM"], "runs.csv", "--tables", ".", "--max-drop", f"{volts}V", "--csv"]
+    output = subprocess.run(command, check=True, stdout=subprocess.PIPE, text=True).stdout
+    print(f"{title}: {len(runs)} runs in {time.monotonic() - started:.1f} s")
+
+    lines = list(csv.DictReader(io.StringIO(output)))
+    by_name = {line["run"]: line for line in lines}
+    assert len(lines) == len(runs)
+    drops = {"supply": 0}
+    for name, fed_from, length, load in runs:
+        line = by_name[name]
+        capacity, millivolts = cables[line["size_mm2"]]
+        derated = capacity * Fraction(heat) * Fraction("0.8")
+        assert load <= breakers[line["breaker"]] <= derated, line
+        assert fed_from == "supply" or (by_name[fed_from]["breaker"], line["breaker"]) in pairs, line
+        drops[name] = drops[fed_from] + load * length * Fraction(millivolts) / 1000
+        assert drops[name] <= volts, line
+        assert 0 <= Fraction(line["total_drop_v"]) - drops[name] < Fraction(1, 1000), line
+
+
+rng = random.Random(1)
+
+tower, level = [], ["supply"]
+for count, load in [(5, 300), (20, 120), (20, 40), (25, 16)]:
+    runs = [
+        (f"{feeder}.{branch}", feeder, rng.randint(5, 60), rng.randint(load // 2, load))
+        for feeder in level
+        for branch in range(count)
+    ]
+    tower += runs
+    level = [run[0] for run in runs]
+check("four levels", tower, 9)
+
+board = [("main", "supply", 50, 300)]
+board += [(f"r{at}", "main", rng.randint(1, 200), rng.randint(1, 30)) for at in range(50_000)]
+check("one board", board, 9)
+
+chain = [(f"r{at}", f"r{at - 1}" if at else "supply", rng.randint(1, 30), 5) for at in range(2_000)]
+check("one chain", chain, 200, pairs={("B6", "B6")})
+
+million = 1_000_000
+extremes = [("a", "supply", million, million), ("b", "a", 0, million)]
+cables = {"1": (million, "1000000"), "1000000": (million, "0.001")}
+check("extremes", extremes, million, cables, {"X": million}, {("X", "X")}, heat="2")
