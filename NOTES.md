@@ -20,3 +20,19 @@
    run is named and I get no schedule.
 6. I'm only told that nothing fits if no choice of cables and breakers would do.
 7. The deciding constraint is true: it's what the next smaller cable would break.
+
+## Other rules
+- Names of runs, breakers and methods are matched exactly, including case. Column names aren't.
+- Several runs may be fed from the supply, and their breakers have nothing above to coordinate with.
+  To coordinate with a main breaker, give it a run of length 0.
+- A length or a load may be 0.
+- The schedule lists each run before all that it feeds, with branches in the file's order.
+- A blank capacity or drop in cables.csv stops every run of that method, since the right size might
+  be that one. To say that a size isn't available, leave its row out.
+- A row with a blank factor counts as no row.
+- Between breakers of the same rating, the first in breakers.csv that works is chosen.
+- A larger size needn't have more capacity or less drop. The table is taken at its word, as is a
+  listed pair of breakers, whatever their ratings.
+- A feeder with less load than one of its branches gets a warning, and is still sized as given.
+- Problems come in three rounds: what each run lacks on its own, then coordination, then voltage
+  drop. The first round that has any reports them together. A mistake in a file is reported alone.
