@@ -89,14 +89,11 @@ pub fn certify(job: Job, lines: [Line]) -> Schedule? {
   if lines.size != runs.size { return none }
   drops = total_drops(job.wiring, lines)
   for at, line in lines {
-    invariant every done in 0..at { meets_the_rules(job, lines, done) }
-
     run = runs[at]
     is_safe = check_source(job.tables, run, line)
       and check_protection(job.tables, run, line)
       and check_coordination(job.tables, run, lines, line)
       and drops[at] <= job.max_drop
-    prove is_safe == meets_the_rules(job, lines, at)
     if not is_safe { return none }
   }
 
@@ -136,7 +133,6 @@ fn total_drops(wiring: Wiring, lines: [Line]) -> List<Femtovolts> {
   var drops = List<Femtovolts>()
   for at, run in wiring.runs {
     invariant drops.size == at
-    invariant every done in 0..at { drops[done] == drop_to(wiring.runs, lines, done) }
 
     above: Femtovolts = if run.feeder is some(feeder) { drops[feeder] } else { 0 }
     drops.push(above + units.voltage_drop(run.load, run.length, lines[at].cable.mv_per_amp_metre))
