@@ -1,0 +1,190 @@
+// Drafts the files of small random buildings, for the model to judge. Every quantity is held in
+// ten-thousandths, so that the model needs nothing but whole numbers.
+import random { Rng }
+import ./limit
+import ./samples { TableRows, runs_sheet }
+import ./schedule { Job }
+import ./sheet { Sheet }
+import ./units { Number, Positive }
+import ./wiring
+
+pub const one = 10_000
+
+pub data CableRow { method: Text, size: Int, capacity: Int, millivolts: Int }
+pub data FactorRow { method: Text, low: Int, high: Int, factor: Int }
+pub data BreakerRow { name: Text, rating: Int }
+
+pub data RunRow {
+  name: Text,
+  fed_from: Text,
+  length: Int,
+  load: Int,
+  method: Text,
+  ambient: Int,
+  bundled_with: Int,
+}
+
+// Each list is in its file's order, which is a random one.
+pub data Draft {
+  cables: List<CableRow>,
+  temperature: List<FactorRow>,
+  grouping: List<FactorRow>,
+  breakers: List<BreakerRow>,
+  pairs: List<(Text, Text)>,
+  runs: List<RunRow>,
+  limit: Int,  // In percent if there's a voltage, and otherwise in volts.
+  voltage: Int?,
+}
+
+// Whole numbers often land exactly on a limit, and fractions need rounding when they're printed.
+type Dice { rng: Rng, has_fractions: Bool }
+
+fn Dice.below(edit self, count: Int) -> Int { @rng.below(count) }
+
+fn Dice.one_of<T: Copy>(edit self, choices: [T]) -> T { choices[@below(choices.size)] }
+
+fn Dice.quantity(edit self, low: Int, high: Int) -> Int {
+  @rng.between(low, high) * one + if @has_fractions { @below(one) } else { 0 }
+}
+
+fn Dice.shuffled<T: Owned>(edit self, take rows: List<T>) -> List<T> {
+  @rng.shuffle(edit rows)
+  rows
+}
+
+pub fn Draft.new(seed: Int) -> Draft {
+  var rng = random.new(seed)
+  has_fractions = rng.below(2) == 0
+  var dice = Dice { rng, has_fractions }
+  breakers = dice.breakers()
+  millivolts = 1 + dice.below(300)
+  voltage: Int? = if dice.below(2) == 0 { dice.quantity(10, 10) } else { none }
+  Draft {
+    cables: dice.cables(),
+    temperature: dice.factors([-10 * one, 5000, 30 * one, 45 * one], [one, one, 12_000, 7500]),
+    grouping: dice.factors([0, 1, 3, 6], [one, one, 8000, 5000]),
+    pairs: dice.pairs(breakers),
+    breakers,
+    runs: dice.runs(),
+    limit: millivolts * if voltage is none { 10 } else { 100 },
+    voltage,
+  }
+}
+
+// In half of the tables a larger size is always better, and in half it needn't be.
+fn Dice.cables(edit self) -> List<CableRow> {
+  is_regular = @below(2) == 0
+  var rows = List<CableRow>()
+  for method in ["B", "C"] {
+    for at, size in [15_000, 25_000, 4 * one, 10 * one] {
+      (capacity, millivolts) = if is_regular {
+        (@quantity(4 + 6 * at, 9 + 6 * at), @quantity(10 - 3 * at, 12 - 3 * at))
+      } else {
+        (@quantity(1, 30), @quantity(1, 12))
+      }
+
+      if method == "B" and @below(8) == 0 and at > 0 { continue }
+      rows.push(CableRow { method, size, capacity, millivolts })
+    }
+  }
+
+  @shuffled(rows)
+}
+
+// Each range starts at one of `starts`, and has a row for all methods or a row for each.
+fn Dice.factors(edit self, starts: [Int], factors: [Int]) -> List<FactorRow> {
+  var rows = List<FactorRow>()
+  for at in 1..starts.size {
+    methods: List<Text> = if @below(2) == 0 { ["*"] } else { ["B", "C"] }
+    for method in methods {
+      factor = @one_of(factors) - if @has_fractions and @below(2) == 0 { @below(500) } else { 0 }
+      rows.push(FactorRow { method, low: starts[at - 1], high: starts[at] - 1, factor })
+    }
+  }
+
+  @shuffled(rows)
+}
+
+// A breaker's name and its row say nothing about its rating.
+fn Dice.breakers(edit self) -> List<BreakerRow> {
+  names = @shuffled<Text>(["K", "L", "M", "N"])
+  var rows = List<BreakerRow>()
+  for at, name in names {
+    rows.push(BreakerRow { name, rating: @quantity(2 + 2 * at, 5 + 2 * at) })
+  }
+
+  @shuffled(rows)
+}
+
+fn Dice.pairs(edit self, breakers: [BreakerRow]) -> List<(Text, Text)> {
+  var pairs = List<(Text, Text)>()
+  for upstream in breakers {
+    for downstream in breakers {
+      if @below(5) < 3 { pairs.push((upstream.name, downstream.name)) }
+    }
+  }
+
+  @shuffled(pairs)
+}
+
+fn Dice.runs(edit self) -> List<RunRow> {
+  var rows = List<RunRow>()
+  for at in 0..1 + @below(5) {
+    rows.push(RunRow {
+      name: "r{at}",
+      fed_from: if at == 0 or @below(8) == 0 { "supply" } else { "r{@below(at)}" },
+      length: @quantity(0, 5),
+      load: @quantity(0, 8),
+      method: @one_of<Text>(["B", "C"]),
+      ambient: @one_of([-10 * one, 4999, 5000, 20 * one, 30 * one - 1, 30 * one, 45 * one - 1]),
+      bundled_with: @below(6),
+    })
+  }
+
+  @shuffled(rows)
+}
+
+// Writes a quantity as a person would.
+pub fn written(quantity: Int) -> Text {
+  sign = if quantity < 0 { "-" } else { "" }
+  "{sign}{quantity.abs() / one}.{(quantity.abs() % one).zero_pad(4)}".without_trailing_zeros()
+}
+
+fn file_of<T: Any>(rows: [T], cells: fn(T) -> Text) -> Text { rows.map(cells).join("\n") }
+
+pub fn Draft.table_rows(self) -> TableRows {
+  TableRows {
+    cables: file_of(@cables, row => {
+      "{row.method},{written(row.size)},{written(row.capacity)},{written(row.millivolts)}"
+    }),
+    temperature: file_of(@temperature, row => {
+      "{row.method},{written(row.low)},{written(row.high)},{written(row.factor)}"
+    }),
+    grouping: file_of(@grouping, row => "{row.method},{row.low},{row.high},{written(row.factor)}"),
+    breakers: file_of(@breakers, row => "{row.name},{written(row.rating)}"),
+    coordination: file_of(@pairs, ((upstream, downstream)) => "{upstream},{downstream}"),
+  }
+}
+
+pub fn Draft.runs_file(self) -> Sheet {
+  runs_sheet([
+    file_of(@runs, row => {
+      "{row.name},{row.fed_from},{written(row.length)},{written(row.load)},{row.method},"
+        + "{written(row.ambient)},{row.bundled_with}"
+    }),
+  ])
+}
+
+pub fn Draft.limit_option(self) -> Text {
+  written(@limit) + if @voltage is none { "V" } else { "%" }
+}
+
+// Reads the files with the program's own code.
+pub fn Draft.job(self) -> Job {
+  voltage = @voltage.map(volts => Positive(Number.units(volts)))
+  Job {
+    wiring: wiring.read(@runs_file()),
+    tables: @table_rows().read(),
+    max_drop: limit.read(@limit_option(), voltage),
+  }
+}
