@@ -64,9 +64,9 @@ Numbers have at most four decimal places. Sizes, currents, lengths and drops go 
 | Decided by | The next smaller size |
 |-|-|
 | smallest size | doesn't exist |
-| load | can't carry the load |
-| breaker rating | can't carry the lowest breaker that's rated for the load |
-| heat, grouping, or both | would carry that breaker if it weren't derated |
+| heat, grouping, or both | can't carry the lowest breaker that's rated for the load, but would if it weren't derated. Each factor below 1 is named |
+| load | can't carry the load, and wouldn't carry that breaker even if it weren't derated |
+| breaker rating | carries the load but not that breaker, even if it weren't derated |
 | coordination | carries that breaker, but not the higher one that coordination needs |
 | voltage drop to X | would put outlet X over the limit |
 

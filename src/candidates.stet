@@ -4,7 +4,7 @@ import ./factors { Lookup }
 import ./problems { Cause, Gap, Problem, Unsolvable }
 import ./schedule { Job }
 import ./tables { Cable, Tables }
-import ./units { Factor, Femtovolts, Picoamps, Positive }
+import ./units { Amount, Factor, Femtovolts, Picoamps, Positive }
 import ./wiring { Run }
 
 pub data Candidates {
@@ -19,7 +19,7 @@ pub fn Candidates.capacity(self, cable: Cable) -> Picoamps {
   units.derated(cable.capacity, @heat, @grouping)
 }
 
-pub fn Candidates.carries(self, cable: Cable, amps: Positive) -> Bool {
+pub fn Candidates.carries(self, cable: Cable, amps: Amount) -> Bool {
   units.picoamps(amps) <= @capacity(cable)
 }
 

@@ -4,9 +4,10 @@
 import ./breakers
 import ./cables
 import ./candidates
-import ./drafts { BreakerRow, CableRow, Draft, FactorRow, RunRow, one }
+import ./drafts { BreakerRow, CableRow, Draft, FactorRow, RunRow, one, written }
+import ./report
 import ./schedule { Job }
-import ./sizing { Constraint }
+import ./sizing
 import ./tables
 
 // A run, with what the tables give it. Its wires are in order of size.
@@ -117,57 +118,130 @@ fn World.picks_in(self, job: Job, chosen: [tables.Cable], chosen_breakers: [Size
   })
 }
 
-fn World.is_true(self, picks: [Pick], at: Int, constraint: Constraint) -> Bool {
-  if picks[at].wire == 0 { return constraint is :smallest_size }
+fn World.is_below(self, at: Int, top: Int) -> Bool {
+  at == top or (@legs[at].feeder is some(feeder) and @is_below(feeder, top))
+}
+
+// Says whether a breaker that's rated lower, or the same and listed earlier, would do for a run,
+// given the breakers above it. Every cable and every other breaker is free to change.
+fn World.has_lower_breaker(self, picks: [Pick], at: Int) -> Bool {
+  @has_schedule(other => {
+    last = other.size - 1
+    (tried, chosen) = (other[last].breaker, picks[last].breaker)
+    if last == at {
+      (@breakers[tried].rating, tried) < (@breakers[chosen].rating, chosen)
+    } else {
+      tried == chosen or not @is_below(at, last)
+    }
+  })
+}
+
+fn World.lowest_rating(self, load: Int) -> Int? {
+  @breakers.map(breaker => breaker.rating).filter(rating => rating >= load).min()
+}
+
+// The one thing that "Decided by" may say. Each case has its whole condition, from README.md, and
+// exactly one has to hold.
+fn World.decided_by(self, picks: [Pick], at: Int) -> Text {
+  if picks[at].wire == 0 { return "smallest size" }
   var shrunk = copy picks
   shrunk[at].wire -= 1
   wire = shrunk[at].wire
   leg = @legs[at]
-  ratings = @breakers.map(breaker => breaker.rating)
-  lowest = ratings.filter(rating => rating >= leg.row.load).min() else return false
-  is_derating = leg.wires[wire].capacity >= lowest and not leg.carries(wire, lowest)
-  match constraint {
-    :smallest_size => false
-    :load => not leg.carries(wire, leg.row.load)
-    :breaker_rating => not leg.carries(wire, lowest)
-    :heat => is_derating and leg.heat < one and leg.grouping == one
-    :grouping => is_derating and leg.heat >= one and leg.grouping < one
-    :heat_and_grouping => is_derating and leg.heat < one and leg.grouping < one
-    :coordination => leg.carries(wire, lowest) and not leg.carries(wire, ratings[picks[at].breaker])
-    :voltage_drop(outlet) =>
-      not @legs.any(other => other.feeder == outlet) and @drop_to(shrunk, outlet) > @max_drop
-  }
+  lowest = @lowest_rating(leg.row.load) else panic("the run has a breaker")
+  rating = @breakers[picks[at].breaker].rating
+  is_too_small = not leg.carries(wire, lowest) and leg.wires[wire].capacity < lowest
+  is_derated = not leg.carries(wire, lowest) and leg.wires[wire].capacity >= lowest
+
+  outlets = List
+    .filled_by(@legs.size, other => other)
+    .filter(other => @is_below(other, at) and not @legs.any(next => next.feeder == other))
+  worst = outlets.min_by(outlet => -@drop_to(shrunk, outlet)) else panic("there's an outlet")
+
+  cases: List<(Text, Bool)> = [
+    ("load", is_too_small and not leg.carries(wire, leg.row.load)),
+    ("breaker rating", is_too_small and leg.carries(wire, leg.row.load)),
+    ("heat", is_derated and leg.heat < one and leg.grouping == one),
+    ("grouping", is_derated and leg.heat >= one and leg.grouping < one),
+    ("heat and grouping", is_derated and leg.heat < one and leg.grouping < one),
+    ("coordination", leg.carries(wire, lowest) and not leg.carries(wire, rating)),
+    (
+      "voltage drop to {@legs[worst].row.name}",
+      leg.carries(wire, rating) and @drop_to(shrunk, worst) > @max_drop,
+    ),
+  ]
+
+  [(words, _)] = cases.filter(case => case.1) else panic("no constraint holds, or several do")
+  words
 }
 
-// Returns whether the world has a schedule.
-fn check_world(draft: Draft) -> Bool {
-  world = World(draft)
-  job = draft.job()
-  expect job.wiring.runs.map(run => "{run.name}") == world.legs.map(leg => leg.row.name)
-  sized = sizing.size(job) catch e {
-    expect not e.problems.is_empty() and not world.has_schedule(_ => true)
-    return false
-  }
+// The row of CSV that a run has to have, once its cable and breaker are known.
+fn World.printed_row(self, picks: [Pick], at: Int) -> Text {
+  leg = @legs[at]
+  wire = leg.wires[picks[at].wire]
+  breaker = @breakers[picks[at].breaker]
+  hundredths = (wire.capacity * leg.heat * leg.grouping).floor_div(100 * one * one)
+  millivolts = @drop_to(picks, at).ceil_div(one * one * one)
+  constraint = @decided_by(picks, at)
+  has_note = @lowest_rating(leg.row.load) != breaker.rating and constraint != "coordination"
+  "{leg.row.name},{leg.row.fed_from},{written(wire.size)},{breaker.name},"
+    + "{written(leg.row.load)},{written(breaker.rating)},"
+    + "{hundredths / 100}.{(hundredths % 100).zero_pad(2)},"
+    + "{millivolts / 1000}.{(millivolts % 1000).zero_pad(3)},"
+    + constraint
+    + if has_note { " (breaker raised to coordinate)" } else { "" }
+}
 
-  lines = sized.schedule.lines
-  picks = world.picks_in(job, lines.map(line => line.cable), lines.map(line => line.breaker))
-  expect world.allows_all(picks)
-  for at, constraint in sized.constraints { expect world.is_true(picks, at, constraint) }
-
-  // No other cables under the same breakers use less copper.
-  expect not world.has_schedule(other => {
-    other[other.size - 1].breaker == picks[other.size - 1].breaker
-      and world.copper(other) < world.copper(picks)
+// Judges a schedule as it was printed with --csv.
+fn World.check_schedule(self, printed: Str) {
+  rows = printed.lines()[1..]
+  expect rows.size == @legs.size
+  picks = List.filled_by(rows.size, at => {
+    cells = rows[at].split(',').list()
+    size = @legs[at].wires.first_where(wire => written(wire.size) == cells[2])?.size
+    @pick(at, size else panic("no such size"), cells[3])
   })
 
-  true
+  expect @allows_all(picks)
+  for at, row in rows {
+    expect row == @printed_row(picks, at)
+    expect not @has_lower_breaker(picks, at)
+  }
+
+  // No other cables under the same breakers use less copper.
+  expect not @has_schedule(other => {
+    other[other.size - 1].breaker == picks[other.size - 1].breaker
+      and @copper(other) < @copper(picks)
+  })
+}
+
+// Returns the schedule as CSV, if the world has one.
+fn check_world(draft: Draft) -> Text? {
+  world = World(draft)
+  job = draft.job()
+  sized = sizing.size(job) catch e {
+    expect not e.problems.is_empty() and not world.has_schedule(_ => true)
+    return none
+  }
+
+  printed = report.as_csv(sized)
+  world.check_schedule(printed)
+  printed
 }
 
 test "agrees with trying everything" (seed: Int) { _ = check_world(Draft(seed)) }
 
 test "agrees with trying everything, in worlds with and without a schedule" {
-  solved = List.filled_by(2000, seed => check_world(Draft(seed))).count(is_solved => is_solved)
-  expect 500 < solved < 1500
+  schedules = List.filled_by(2000, seed => check_world(Draft(seed))).filter_map(found => found)
+  expect 500 < schedules.size < 1500
+
+  // The drafts are varied enough to reach everything that a schedule can say.
+  for words in [
+    ",smallest size", ",load", ",breaker rating", ",heat\n", ",grouping", ",heat and grouping",
+    ",coordination", ",voltage drop", "(breaker raised",
+  ] {
+    expect schedules.count(schedule => schedule.contains(words)) >= 5
+  }
 }
 
 test "with the coarsest thinning, the cables are safe and none can be made smaller" {

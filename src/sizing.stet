@@ -63,12 +63,7 @@ fn deciding_constraint(
     return if candidates.grouping >= 1 { :heat } else { :heat_and_grouping }
   }
 
-  load = candidates.run.load
-  if smaller.capacity < load and candidates.capacity(smaller) < units.picoamps(load) {
-    :load
-  } else {
-    :breaker_rating
-  }
+  if candidates.carries(smaller, candidates.run.load) { :breaker_rating } else { :load }
 }
 
 // Returns, for each run, the outlet at or below it that has the most drop. A tie goes to the first.

@@ -17,6 +17,11 @@ test "cold surroundings aren't blamed for a size" {
   expect size(job(["a,supply,1,19,C,10,0"], rows: rows)).constraints == [:breaker_rating]
 }
 
+// 1.5 mm² has 18 A in the table, so no breaker could save it, and nor could cooler surroundings.
+test "the breaker isn't blamed if the derated cable can't even carry the load" {
+  expect size(job(["a,supply,1,17,C,40,0"])).constraints == [:load]
+}
+
 test "an enlarged feeder names the outlet that needs it" {
   runs: List<Str> = ["main,supply,10,30,C,30,0", "near,main,1,10,C,30,0", "far,main,120,10,C,30,0"]
   expect size(job(runs, 4.5)).constraints == [:voltage_drop(2), :smallest_size, :voltage_drop(2)]
