@@ -10,8 +10,8 @@ import ./wiring
 
 pub const one = 10_000
 
-pub data CableRow { method: Text, size: Int, capacity: Int, millivolts: Int }
-pub data FactorRow { method: Text, low: Int, high: Int, factor: Int }
+pub data CableRow { method: Text, size: Int, capacity: Int?, millivolts: Int? }
+pub data FactorRow { method: Text, low: Int, high: Int, factor: Int? }
 pub data BreakerRow { name: Text, rating: Int }
 
 pub data RunRow {
@@ -37,7 +37,8 @@ pub data Draft {
 }
 
 // Whole numbers often land exactly on a limit, and fractions need rounding when they're printed.
-type Dice { rng: Rng, has_fractions: Bool }
+// In a draft that has gaps, a cell may be blank, and a run may be outside the tables.
+type Dice { rng: Rng, has_fractions: Bool, has_gaps: Bool }
 
 fn Dice.below(edit self, count: Int) -> Int { @rng.below(count) }
 
@@ -45,6 +46,12 @@ fn Dice.one_of<T: Copy>(edit self, choices: [T]) -> T { choices[@below(choices.s
 
 fn Dice.quantity(edit self, low: Int, high: Int) -> Int {
   @rng.between(low, high) * one + if @has_fractions { @below(one) } else { 0 }
+}
+
+fn Dice.is_gap(edit self) -> Bool { @has_gaps and @below(16) == 0 }
+
+fn Dice.or_blank(edit self, cell: Int) -> Int? {
+  if @is_gap() { none } else { cell }
 }
 
 fn Dice.shuffled<T: Owned>(edit self, take rows: List<T>) -> List<T> {
@@ -55,7 +62,8 @@ fn Dice.shuffled<T: Owned>(edit self, take rows: List<T>) -> List<T> {
 pub fn Draft.new(seed: Int) -> Draft {
   var rng = random.new(seed)
   has_fractions = rng.below(2) == 0
-  var dice = Dice { rng, has_fractions }
+  has_gaps = rng.below(5) == 0
+  var dice = Dice { rng, has_fractions, has_gaps }
   breakers = dice.breakers()
   millivolts = 1 + dice.below(300)
   voltage: Int? = if dice.below(2) == 0 { dice.quantity(10, 10) } else { none }
@@ -84,7 +92,12 @@ fn Dice.cables(edit self) -> List<CableRow> {
       }
 
       if method == "B" and @below(8) == 0 and at > 0 { continue }
-      rows.push(CableRow { method, size, capacity, millivolts })
+      rows.push(CableRow {
+        method,
+        size,
+        capacity: @or_blank(capacity),
+        millivolts: @or_blank(millivolts),
+      })
     }
   }
 
@@ -98,7 +111,19 @@ fn Dice.factors(edit self, starts: [Int], factors: [Int]) -> List<FactorRow> {
     methods: List<Text> = if @below(2) == 0 { ["*"] } else { ["B", "C"] }
     for method in methods {
       factor = @one_of(factors) - if @has_fractions and @below(2) == 0 { @below(500) } else { 0 }
-      rows.push(FactorRow { method, low: starts[at - 1], high: starts[at] - 1, factor })
+      row = FactorRow {
+        method,
+        low: starts[at - 1],
+        high: starts[at] - 1,
+        factor: @or_blank(factor),
+      }
+
+      if not @is_gap() { rows.push(row) }
+
+      // A row that overlaps this one may agree with it or not.
+      if @is_gap() {
+        rows.push(FactorRow { ..row, method: "C", factor: @one_of(factors) })
+      }
     }
   }
 
@@ -128,16 +153,17 @@ fn Dice.pairs(edit self, breakers: [BreakerRow]) -> List<(Text, Text)> {
 }
 
 fn Dice.runs(edit self) -> List<RunRow> {
+  ambients = [-10 * one, 4999, 5000, 20 * one, 30 * one - 1, 30 * one, 45 * one - 1]
   var rows = List<RunRow>()
   for at in 0..1 + @below(5) {
     rows.push(RunRow {
       name: "r{at}",
       fed_from: if at == 0 or @below(8) == 0 { "supply" } else { "r{@below(at)}" },
       length: @quantity(0, 5),
-      load: @quantity(0, 8),
-      method: @one_of<Text>(["B", "C"]),
-      ambient: @one_of([-10 * one, 4999, 5000, 20 * one, 30 * one - 1, 30 * one, 45 * one - 1]),
-      bundled_with: @below(6),
+      load: if @is_gap() { @quantity(8, 12) } else { @quantity(0, 8) },
+      method: if @is_gap() { "c" } else { @one_of<Text>(["B", "C"]) },
+      ambient: if @is_gap() { @one_of([-10 * one - 1, 45 * one]) } else { @one_of(ambients) },
+      bundled_with: if @is_gap() { 6 } else { @below(6) },
     })
   }
 
@@ -145,7 +171,8 @@ fn Dice.runs(edit self) -> List<RunRow> {
 }
 
 // Writes a quantity as a person would.
-pub fn written(quantity: Int) -> Text {
+pub fn written(cell: Int?) -> Text {
+  quantity = cell else return ""
   sign = if quantity < 0 { "-" } else { "" }
   "{sign}{quantity.abs() / one}.{(quantity.abs() % one).zero_pad(4)}".without_trailing_zeros()
 }

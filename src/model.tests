@@ -4,14 +4,18 @@
 import ./breakers
 import ./cables
 import ./candidates
-import ./drafts { BreakerRow, CableRow, Draft, FactorRow, RunRow, one, written }
+import ./drafts { BreakerRow, Draft, FactorRow, RunRow, one, written }
+import ./problems { Cause, Gap, Problem }
 import ./report
 import ./schedule { Job }
 import ./sizing
-import ./tables
+import ./tables { Blank, Cable }
+import ./units { Number }
+
+data Wire { size: Int, capacity: Int, millivolts: Int }
 
 // A run, with what the tables give it. Its wires are in order of size.
-data Leg { row: RunRow, feeder: Int?, wires: List<CableRow>, heat: Int, grouping: Int }
+data Leg { row: RunRow, feeder: Int?, wires: List<Wire>, heat: Int, grouping: Int }
 
 // Positions in a leg's wires, and in breakers.csv.
 data Pick { wire: Int, breaker: Int }
@@ -19,32 +23,79 @@ data Pick { wire: Int, breaker: Int }
 // The legs are in the schedule's order. A drop is in steps of 10^-12 mV.
 data World { legs: List<Leg>, breakers: List<BreakerRow>, pairs: List<(Text, Text)>, max_drop: Int }
 
+// The runs mustn't lack anything.
 fn World.new(draft: Draft) -> World {
-  var legs = List<Leg>()
-  add_legs(edit legs, draft, "supply", none)
+  runs = runs_below(draft, "supply")
+  legs = runs.map(row => Leg {
+    ..leg_for(draft, row),
+    feeder: runs.find_where(other => other.name == row.fed_from),
+  })
+
   volts = draft.limit * one * one * 1000
   max_drop = if draft.voltage is some(voltage) { volts / 100 / one * voltage } else { volts }
   World { legs, breakers: draft.breakers, pairs: draft.pairs, max_drop }
 }
 
-fn add_legs(edit legs: List<Leg>, draft: Draft, fed_from: Str, feeder: Int?) {
-  for row in draft.runs.filter(run => run.fed_from == fed_from) {
-    legs.push(Leg {
-      row,
-      feeder,
-      wires: draft.cables.filter(cable => cable.method == row.method).sorted_by(wire => wire.size),
-      heat: factors_for(draft.temperature, row.method, row.ambient)[0],
-      grouping: factors_for(draft.grouping, row.method, row.bundled_with)[0],
-    })
+fn runs_below(draft: Draft, name: Str) -> List<RunRow> {
+  draft.runs
+    .filter(run => run.fed_from == name)
+    .flat_map(run => [run] + runs_below(draft, run.name))
+}
 
-    add_legs(edit legs, draft, row.name, legs.size - 1)
+fn leg_for(draft: Draft, row: RunRow) -> Leg {
+  wires = draft.cables.filter(cable => cable.method == row.method).filter_map(cable => {
+    some(Wire { size: cable.size, capacity: try cable.capacity, millivolts: try cable.millivolts })
+  })
+
+  Leg {
+    row,
+    feeder: none,
+    wires: wires.sorted_by(wire => wire.size),
+    heat: factors_for(draft.temperature, row.method, row.ambient)[0],
+    grouping: factors_for(draft.grouping, row.method, row.bundled_with)[0],
   }
 }
 
 fn factors_for(rows: [FactorRow], method: Str, value: Int) -> List<Int> {
   rows
     .filter(row => (row.method == method or row.method == "*") and row.low <= value <= row.high)
-    .map(row => row.factor)
+    .filter_map(row => row.factor)
+}
+
+fn gap_among(factors: [Int]) -> Gap? {
+  if factors.is_empty() { return :missing }
+  if factors.min() != factors.max() { :conflicting } else { none }
+}
+
+fn lowest_rating(breakers: [BreakerRow], load: Int) -> Int? {
+  breakers.map(breaker => breaker.rating).filter(rating => rating >= load).min()
+}
+
+// The first round of problems: all that a run lacks on its own.
+fn lacks(draft: Draft, run: RunRow) -> List<Cause> {
+  var causes = List<Cause>()
+  rows = draft.cables.filter(cable => cable.method == run.method)
+  if rows.is_empty() { causes.push(:no_method(run.method)) }
+  if rows.first_where(row => row.capacity is none or row.millivolts is none) is some(row) {
+    column = if row.capacity is none { "capacity_a" } else { "mv_per_a_m" }
+    causes.push(:blank_cell(run.method, Blank { size: Number.units(row.size), column }))
+  }
+
+  if gap_among(factors_for(draft.temperature, run.method, run.ambient)) is some(gap) {
+    causes.push(:no_heat_factor(gap, run.method, Number.units(run.ambient)))
+  }
+
+  if gap_among(factors_for(draft.grouping, run.method, run.bundled_with)) is some(gap) {
+    causes.push(:no_grouping_factor(gap, run.method, run.bundled_with))
+  }
+
+  load = Number.units(run.load)
+  rating = lowest_rating(draft.breakers, run.load) else return causes + [:no_breaker(load)]
+  if not causes.is_empty() { return causes }
+
+  leg = leg_for(draft, run)
+  best = leg.wires.map(wire => wire.capacity * leg.heat * leg.grouping).max() else panic("a wire")
+  if best < rating * one * one { [:no_cable(load, Number.units(rating), best)] } else { [] }
 }
 
 fn Leg.carries(self, wire: Int, amps: Int) -> Bool {
@@ -112,7 +163,7 @@ fn World.pick(self, at: Int, size: Int, breaker: Str) -> Pick {
   }
 }
 
-fn World.picks_in(self, job: Job, chosen: [tables.Cable], chosen_breakers: [Size]) -> List<Pick> {
+fn World.picks_in(self, job: Job, chosen: [Cable], chosen_breakers: [Size]) -> List<Pick> {
   List.filled_by(chosen.size, at => {
     @pick(at, chosen[at].size.units, job.tables.breakers[chosen_breakers[at]].name)
   })
@@ -136,10 +187,6 @@ fn World.has_lower_breaker(self, picks: [Pick], at: Int) -> Bool {
   })
 }
 
-fn World.lowest_rating(self, load: Int) -> Int? {
-  @breakers.map(breaker => breaker.rating).filter(rating => rating >= load).min()
-}
-
 // The one thing that "Decided by" may say. Each case has its whole condition, from README.md, and
 // exactly one has to hold.
 fn World.decided_by(self, picks: [Pick], at: Int) -> Text {
@@ -148,7 +195,7 @@ fn World.decided_by(self, picks: [Pick], at: Int) -> Text {
   shrunk[at].wire -= 1
   wire = shrunk[at].wire
   leg = @legs[at]
-  lowest = @lowest_rating(leg.row.load) else panic("the run has a breaker")
+  lowest = lowest_rating(@breakers, leg.row.load) else panic("the run has a breaker")
   rating = @breakers[picks[at].breaker].rating
   is_too_small = not leg.carries(wire, lowest) and leg.wires[wire].capacity < lowest
   is_derated = not leg.carries(wire, lowest) and leg.wires[wire].capacity >= lowest
@@ -183,7 +230,8 @@ fn World.printed_row(self, picks: [Pick], at: Int) -> Text {
   hundredths = (wire.capacity * leg.heat * leg.grouping).floor_div(100 * one * one)
   millivolts = @drop_to(picks, at).ceil_div(one * one * one)
   constraint = @decided_by(picks, at)
-  has_note = @lowest_rating(leg.row.load) != breaker.rating and constraint != "coordination"
+  has_note =
+    lowest_rating(@breakers, leg.row.load) != breaker.rating and constraint != "coordination"
   "{leg.row.name},{leg.row.fed_from},{written(wire.size)},{breaker.name},"
     + "{written(leg.row.load)},{written(breaker.rating)},"
     + "{hundredths / 100}.{(hundredths % 100).zero_pad(2)},"
@@ -215,38 +263,66 @@ fn World.check_schedule(self, printed: Str) {
   })
 }
 
-// Returns the schedule as CSV, if the world has one.
-fn check_world(draft: Draft) -> Text? {
-  world = World(draft)
+fn own_problems(draft: Draft) -> List<Problem> {
+  runs_below(draft, "supply").flat_map(run => {
+    lacks(draft, run).map(cause => Problem { run: run.name, cause })
+  })
+}
+
+// Returns what the program says: the schedule as CSV, or else the problems.
+fn check_world(draft: Draft) -> Text {
   job = draft.job()
   sized = sizing.size(job) catch e {
-    expect not e.problems.is_empty() and not world.has_schedule(_ => true)
-    return none
+    if own_problems(draft).is_empty() {
+      expect not e.problems.is_empty() and not World(draft).has_schedule(_ => true)
+    } else {
+      expect e.problems == own_problems(draft)
+    }
+
+    return e.problems.map(problem => problem.message()).join("\n")
   }
 
+  expect own_problems(draft) == []
   printed = report.as_csv(sized)
-  world.check_schedule(printed)
+  World(draft).check_schedule(printed)
   printed
 }
 
 test "agrees with trying everything" (seed: Int) { _ = check_world(Draft(seed)) }
 
 test "agrees with trying everything, in worlds with and without a schedule" {
-  schedules = List.filled_by(2000, seed => check_world(Draft(seed))).filter_map(found => found)
-  expect 500 < schedules.size < 1500
+  answers = List.filled_by(3000, seed => check_world(Draft(seed)))
+  expect 750 < answers.count(answer => answer.starts_with("run,")) < 2250
 
-  // The drafts are varied enough to reach everything that a schedule can say.
+  // The drafts are varied enough to reach everything that the program can say.
   for words in [
-    ",smallest size", ",load", ",breaker rating", ",heat\n", ",grouping", ",heat and grouping",
-    ",coordination", ",voltage drop", "(breaker raised",
+    ",smallest size",
+    ",load",
+    ",breaker rating",
+    ",heat\n",
+    ",grouping",
+    ",heat and grouping",
+    ",coordination",
+    ",voltage drop",
+    "(breaker raised",
+    "no cable for",
+    "no capacity_a",
+    "no mv_per_a_m",
+    "temperature.csv has no",
+    "temperature.csv has conflicting",
+    "grouping.csv has no",
+    "grouping.csv has conflicting",
+    "no breaker is rated",
+    "no cable carries",
   ] {
-    expect schedules.count(schedule => schedule.contains(words)) >= 5
+    expect answers.count(answer => answer.contains(words)) >= 5
   }
 }
 
 test "with the coarsest thinning, the cables are safe and none can be made smaller" {
-  for seed in 0..2000 {
+  for seed in 0..3000 {
     draft = Draft(seed)
+    if not own_problems(draft).is_empty() { continue }
     world = World(draft)
     if not world.has_schedule(_ => true) { continue }
     job = draft.job()
