@@ -79,6 +79,31 @@ pub fn Draft.new(seed: Int) -> Draft {
   }
 }
 
+// A building in which the choice of breakers is hard: few pairs coordinate, feeders can take any
+// breaker, and a cable that carries a higher breaker drops more.
+pub fn Draft.tangled(seed: Int) -> Draft {
+  var draft = Draft(seed)
+  var dice = Dice { rng: random.stream(seed, 1), has_fractions: false, has_gaps: false }
+  for edit cable in draft.cables {
+    amps = dice.quantity(2, if cable.method == "B" { 10 } else { 16 })
+    cable = CableRow { ..cable, capacity: amps, millivolts: amps }
+  }
+
+  draft.pairs = draft.breakers.map(upstream => (upstream.name, dice.one_of(draft.breakers).name))
+  for at in 0..dice.below(3) {
+    draft.pairs.push((draft.breakers[at].name, dice.one_of(draft.breakers).name))
+  }
+
+  for edit row in draft.temperature { row.factor = one }
+  for edit row in draft.grouping { row.factor = one }
+  for edit run in draft.runs {
+    if run.name != "r0" and dice.below(2) == 0 { run.fed_from = "r0" }
+    run.load = if run.name == "r0" { one } else { dice.quantity(1, 6) }
+  }
+
+  draft
+}
+
 // In half of the tables a larger size is always better, and in half it needn't be.
 fn Dice.cables(edit self) -> List<CableRow> {
   is_regular = @below(2) == 0

@@ -169,8 +169,18 @@ fn World.picks_in(self, job: Job, chosen: [Cable], chosen_breakers: [Size]) -> L
   })
 }
 
+fn World.positions(self) -> List<Int> { List.filled_by(@legs.size, at => at) }
+
+fn World.branches(self, at: Int) -> List<Int> {
+  @positions().filter(other => @legs[other].feeder == at)
+}
+
 fn World.is_below(self, at: Int, top: Int) -> Bool {
   at == top or (@legs[at].feeder is some(feeder) and @is_below(feeder, top))
+}
+
+fn World.outlets(self, at: Int) -> List<Int> {
+  @positions().filter(other => @is_below(other, at) and @branches(other).is_empty())
 }
 
 // Says whether a breaker that's rated lower, or the same and listed earlier, would do for a run,
@@ -200,10 +210,7 @@ fn World.decided_by(self, picks: [Pick], at: Int) -> Text {
   is_too_small = not leg.carries(wire, lowest) and leg.wires[wire].capacity < lowest
   is_derated = not leg.carries(wire, lowest) and leg.wires[wire].capacity >= lowest
 
-  outlets = List
-    .filled_by(@legs.size, other => other)
-    .filter(other => @is_below(other, at) and not @legs.any(next => next.feeder == other))
-  worst = outlets.min_by(outlet => -@drop_to(shrunk, outlet)) else panic("there's an outlet")
+  worst = @outlets(at).min_by(outlet => -@drop_to(shrunk, outlet)) else panic("there's an outlet")
 
   cases: List<(Text, Bool)> = [
     ("load", is_too_small and not leg.carries(wire, leg.row.load)),
@@ -269,35 +276,98 @@ fn own_problems(draft: Draft) -> List<Problem> {
   })
 }
 
+// The building with just some of its runs, and no limit on voltage drop.
+fn World.part(self, positions: [Int]) -> World {
+  legs = positions.map(at => Leg {
+    ..@legs[at].with_strongest_wire(),
+    feeder: positions.find_where(other => @legs[at].feeder == other),
+  })
+
+  World { ..self, legs, max_drop: Int.max_value() }
+}
+
+// Where drop doesn't matter, no other wire can do better, and leaving them out saves time.
+fn Leg.with_strongest_wire(self) -> Leg {
+  Leg { ..self, wires: [@wires.max_by(wire => wire.capacity) else panic("there's a wire")] }
+}
+
+// The breakers that the first run has in any schedule, lowest first.
+fn World.top_breakers(self) -> List<Text> {
+  @breakers
+    .sorted_by(breaker => breaker.rating)
+    .map(breaker => breaker.name)
+    .filter(name => @has_schedule(picks => @breakers[picks[0].breaker].name == name))
+}
+
+// A run and all that it feeds, without the branches that are reported themselves.
+fn World.sound_part(self, at: Int) -> List<Int> {
+  [at]
+    + @branches(at).map(branch => @sound_part(branch)).filter(part => @coordinates(part)).join([])
+}
+
+fn World.coordinates(self, positions: [Int]) -> Bool { @part(positions).has_schedule(_ => true) }
+
+// The second round: each feeder that can't coordinate with its branches.
+fn World.coordination_problems(self) -> List<Problem> {
+  var problems = List<Problem>()
+  for at, leg in @legs {
+    if @coordinates(@sound_part(at)) { continue }
+    upstream = @part([at]).top_breakers()
+    var causes = List<Cause>()
+    for branch in @branches(at) {
+      part = @sound_part(branch)
+      if @coordinates(part) and not @coordinates([at] + part) {
+        causes.push(:no_pair(upstream, @legs[branch].row.name, @part(part).top_breakers()))
+      }
+    }
+
+    if causes.is_empty() { causes.push(:no_shared_breaker(upstream)) }
+    for cause in causes { problems.push(Problem { run: leg.row.name, cause }) }
+  }
+
+  problems
+}
+
+// The problems of the first round that has any.
+fn problems_in(draft: Draft) -> List<Problem> {
+  own = own_problems(draft)
+  if own.is_empty() { World(draft).coordination_problems() } else { own }
+}
+
 // Returns what the program says: the schedule as CSV, or else the problems.
 fn check_world(draft: Draft) -> Text {
   job = draft.job()
   sized = sizing.size(job) catch e {
-    if own_problems(draft).is_empty() {
-      expect not e.problems.is_empty() and not World(draft).has_schedule(_ => true)
+    expect not e.problems.is_empty()
+    if own_problems(draft).is_empty() { expect not World(draft).has_schedule(_ => true) }
+    if not e.problems.all(problem => problem.cause is :too_much_drop(_, _)) {
+      expect e.problems == problems_in(draft)
     } else {
-      expect e.problems == own_problems(draft)
+      expect problems_in(draft) == []
     }
 
     return e.problems.map(problem => problem.message()).join("\n")
   }
 
-  expect own_problems(draft) == []
+  expect problems_in(draft) == []
   printed = report.as_csv(sized)
   World(draft).check_schedule(printed)
   printed
 }
 
-test "agrees with trying everything" (seed: Int) { _ = check_world(Draft(seed)) }
+test "agrees with trying everything" (seed: Int) {
+  _ = check_world(each(Draft(seed), Draft.tangled(seed)))
+}
 
 test "agrees with trying everything, in worlds with and without a schedule" {
-  answers = List.filled_by(3000, seed => check_world(Draft(seed)))
+  var answers = List.filled_by(3000, seed => check_world(Draft(seed)))
   expect 750 < answers.count(answer => answer.starts_with("run,")) < 2250
+  for seed in 0..3000 { answers.push(check_world(Draft.tangled(seed))) }
 
   // The drafts are varied enough to reach everything that the program can say.
   for words in [
     ",smallest size",
-    ",load",
+    ",load\n",
     ",breaker rating",
     ",heat\n",
     ",grouping",
@@ -314,6 +384,8 @@ test "agrees with trying everything, in worlds with and without a schedule" {
     "grouping.csv has conflicting",
     "no breaker is rated",
     "no cable carries",
+    "coordinates with one that suits",
+    "coordinates with all its branches",
   ] {
     expect answers.count(answer => answer.contains(words)) >= 5
   }
