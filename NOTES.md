@@ -36,3 +36,9 @@
 - A feeder with less load than one of its branches gets a warning, and is still sized as given.
 - Problems come in three rounds: what each run lacks on its own, then coordination, then voltage
   drop. The first round that has any reports them together. A mistake in a file is reported alone.
+- For coordination, the feeder is named, with each branch that rules out all of its breakers. The
+  breakers that "suit" a branch are those that also coordinate with all below it. A branch that's
+  reported itself isn't held against its feeder.
+- For voltage drop, an outlet is named only if it's over the limit whichever breakers are chosen,
+  with the least drop that it can have. If outlets can meet the limit one at a time but not together,
+  the lowest feeder of which that's true is named.

@@ -10,24 +10,21 @@ import ./units { Femtovolts }
 // worst outlet can be made under that breaker. It's none if the breaker can't be used there.
 type Outlook = List<Femtovolts?>
 
-// Returns each run's breaker, as a position in the table. If any choice of breakers lets cables
-// meet the limit on voltage drop, this one does. Otherwise it's a choice that comes closest.
+// Returns each run's breaker, as a position in the table. Under these breakers some cables meet
+// the limit on voltage drop. Fails if there are no such breakers.
 pub fn choose(job: Job, candidates: [Candidates]) -> List<Size> {
   breakers = job.tables.breakers
   outlooks = look_ahead(job, candidates)
 
   var chosen = List<Size>(), left_below = List<Femtovolts>()
   for at, run in job.wiring.runs {
-    outlook = outlooks[at]
-    allowance = if run.feeder is some(feeder) {
-      left_below[feeder]
-    } else {
-      max(job.max_drop, outlook.filter_map(drop => drop).min() else panic("a breaker is usable"))
+    allowance = if run.feeder is some(feeder) { left_below[feeder] } else { job.max_drop }
+    above = run.feeder.map(feeder => chosen[feeder])
+    breaker = lowest_usable(breakers, above, outlooks[at], allowance) else {
+      if above is not none { panic("the feeder's outlook allowed for this run") }
+      fail Unsolvable { problems: explain_drop(job, candidates, outlooks) }
     }
 
-    above = run.feeder.map(feeder => chosen[feeder])
-    breaker = lowest_usable(breakers, above, outlook, allowance)
-      else panic("the feeder's outlook allowed for this run")
     own_drop = candidates[at].least_drop(breakers[breaker].rating) else panic("it's usable")
     chosen.push(breaker)
     left_below.push(allowance - own_drop)
@@ -105,4 +102,59 @@ fn explain(job: Job, feeder: Candidates, branches: [Size], outlooks: [Outlook]) 
   }
 
   if causes.is_empty() { [:no_shared_breaker(upstream)] } else { causes }
+}
+
+// Names each outlet that's over the limit whichever breakers are chosen, and each feeder whose
+// branches can meet the limit one at a time but not together.
+fn explain_drop(job: Job, candidates: [Candidates], outlooks: [Outlook]) -> List<Problem> {
+  least = least_limits(job, candidates, outlooks)
+  var problems = List<Problem>()
+  for at, branches in job.wiring.branches() {
+    if least[at] <= job.max_drop or branches.any(branch => least[branch] > job.max_drop) {
+      continue
+    }
+
+    cause: Cause = if branches.is_empty() {
+      :too_much_drop(least[at], job.max_drop)
+    } else {
+      :outlets_conflict(least[at], job.max_drop)
+    }
+
+    problems.push(Problem { run: job.wiring.runs[at].name, cause })
+  }
+
+  problems
+}
+
+// Returns, for each run, how low the drop from the supply to its worst outlet can be made, over all
+// the choices of breakers that coordinate through the whole tree.
+fn least_limits(job: Job, candidates: [Candidates], outlooks: [Outlook]) -> List<Femtovolts> {
+  breakers = job.tables.breakers
+
+  // For each breaker that a branch might have: the least drop from the supply to that breaker.
+  from_supply = List<Femtovolts?>.filled(breakers.size, 0)
+  var from_run = List<List<Femtovolts?>>(), least = List<Femtovolts>()
+  for at, branches in job.wiring.branches() {
+    arriving = if job.wiring.runs[at].feeder is some(feeder) {
+      from_run[feeder]
+    } else {
+      from_supply
+    }
+
+    var totals = List<Femtovolts>()
+    var leaving =
+      List<Femtovolts?>.filled(if branches.is_empty() { 0 } else { breakers.size }, none)
+    for position, breaker in breakers {
+      (some(above), some(below)) = (arriving[position], outlooks[at][position]) else continue
+      totals.push(above + below)
+      if branches.is_empty() { continue }
+      drop = above + (candidates[at].least_drop(breaker.rating) else panic("it's usable"))
+      for next in breaker.downstream { leaving[next] = min(leaving[next] else drop, drop) }
+    }
+
+    least.push(totals.min() else panic("the whole tree coordinates"))
+    from_run.push(leaving)
+  }
+
+  least
 }

@@ -34,7 +34,38 @@ test "a breaker is passed over if it would force a cable that drops too much" {
 
   runs: List<Str> = ["a,supply,0,40,C,30,0", "b,a,100,5,C,30,0"]
   expect outcome(job(runs, 5, rows)) == "X B32"
-  expect outcome(job(runs, each(4.9999, 0.1), rows)) == "Y B6"
+  expect outcome(job(runs, each(4.9999, 0.5), rows)) == "Y B6"
+  expect outcome(job(runs, 0.1, rows))
+    == "run b: the drop from the supply is 0.500 V with the best cables all the way, "
+      + "and the limit is 0.1 V"
+}
+
+test "an outlet that could meet the limit isn't named along with one that can't" {
+  rows = TableRows {
+    cables: "C,4,16,1\nC,6,63,10\n",
+    breakers: "B6,6\nB32,32\nX,40\nY,40\n",
+    coordination: "X,B32\nY,B6\nY,B32\n",
+  }
+
+  runs: List<Str> = ["a,supply,0,40,C,30,0", "b,a,100,5,C,30,0", "c,a,100,30,C,30,0"]
+  expect outcome(job(runs, 1, rows))
+    == "run c: the drop from the supply is 30.000 V with the best cables all the way, "
+      + "and the limit is 1 V"
+}
+
+// Under X, b drops 0.5 V and c 6 V. Under Y, b drops 5 V and c 1 V.
+test "a feeder is named if its outlets can meet the limit, but not together" {
+  rows = TableRows {
+    cables: "C,4,6,1\nC,6,63,10\nB,4,16,1\nB,6,63,6\n",
+    breakers: "B6,6\nB16,16\nB32,32\nX,40\nY,40\n",
+    coordination: "X,B6\nX,B32\nY,B16\n",
+  }
+
+  runs: List<Str> = ["a,supply,0,40,C,30,0", "b,a,100,5,C,30,0", "c,a,100,10,B,30,0"]
+  expect outcome(job(runs, 5, rows)) == "Y B16 B16"
+  expect outcome(job(runs, 2, rows))
+    == "run a: its outlets need different breakers to meet the limit of 2 V, "
+      + "and the best that they can all have at once is 5.000 V"
 }
 
 test "both runs are named if no pair coordinates" {

@@ -2,7 +2,6 @@
 // cables, it enlarges those that add the least copper to the whole building, which may be one
 // shared feeder or many of its branches.
 import ./candidates { Candidates }
-import ./problems { Problem, Unsolvable }
 import ./schedule { Job }
 import ./tables { Cable }
 import ./tradeoffs { Point, Tradeoff }
@@ -16,7 +15,8 @@ const usual_detail = 500
 type Ladder = List<Rung> where it.size > 0
 data Rung { cable: Cable, cost: Point }
 
-// `ratings` has the rating of each run's breaker, which some cable of that run has to carry.
+// `ratings` has the rating of each run's breaker, and some cables under those breakers have to
+// meet the limit.
 pub fn choose(
   job: Job,
   candidates: [Candidates],
@@ -24,7 +24,6 @@ pub fn choose(
   detail: Size = usual_detail,
 ) -> List<Cable> {
   ladders = List.filled_by(candidates.size, at => ladder(candidates[at], ratings[at]))
-  check_reach(job, ladders)
   spend_allowance(job, ladders, tradeoffs_below(job, ladders, detail))
 }
 
@@ -39,22 +38,6 @@ fn ladder(candidates: Candidates, rating: Positive) -> Ladder {
   }
 
   rungs
-}
-
-// Fails with each outlet that's over the limit even from the top of every ladder.
-fn check_reach(job: Job, ladders: [Ladder]) {
-  branches = job.wiring.branches()
-  var totals = List<Femtovolts>(), problems = List<Problem>()
-  for at, run in job.wiring.runs {
-    above: Femtovolts = if run.feeder is some(feeder) { totals[feeder] } else { 0 }
-    total = above + ladders[at][ladders[at].size - 1].cost.drop
-    totals.push(total)
-    if branches[at].is_empty() and total > job.max_drop {
-      problems.push(Problem { run: run.name, cause: :too_much_drop(total, job.max_drop) })
-    }
-  }
-
-  if not problems.is_empty() { fail Unsolvable { problems } }
 }
 
 // Returns, for each run, the tradeoff of everything that it feeds.

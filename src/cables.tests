@@ -7,12 +7,12 @@ import ./schedule { Line, certify }
 // Returns the cables' sizes, or else the problems.
 fn outcome(given: Job) -> Text {
   found = for_each_run(given)
-  ratings = breakers.choose(given, found).map(breaker => given.tables.breakers[breaker].rating)
-  cables = choose(given, found, ratings) catch e {
+  chosen = breakers.choose(given, found) catch e {
     return e.problems.map(problem => problem.message()).join("\n")
   }
 
-  cables.map(cable => units.number_text(cable.size)).join(" ")
+  ratings = chosen.map(breaker => given.tables.breakers[breaker].rating)
+  choose(given, found, ratings).map(cable => units.number_text(cable.size)).join(" ")
 }
 
 test "a drop exactly at the limit needs no larger cable" {

@@ -328,24 +328,58 @@ fn World.coordination_problems(self) -> List<Problem> {
   problems
 }
 
+// The lowest limit that the outlets at or below a run can meet together, in any schedule that keeps
+// the other rules everywhere.
+fn World.least_limit(self, at: Int) -> Int {
+  var world = World { ..self, max_drop: Int.max_value() }
+  for other, edit leg in world.legs {
+    if @is_below(other, at) or @is_below(at, other) { continue }
+    leg = leg.with_strongest_wire()
+    leg.row.length = 0
+  }
+
+  loop {
+    var picks = List<Pick>()
+    if not world.can_finish(edit picks, _ => true) { return world.max_drop + 1 }
+    worst = @outlets(at).map(outlet => @drop_to(picks, outlet)).max() else panic("an outlet")
+    world.max_drop = worst - 1
+  }
+}
+
+// The third round: each run whose outlets can't meet the limit, unless that's so of a branch too.
+fn World.drop_problems(self) -> List<Problem> {
+  var problems = List<Problem>()
+  for at, leg in @legs {
+    least = @least_limit(at)
+    branches = @branches(at)
+    if least <= @max_drop or branches.any(branch => @least_limit(branch) > @max_drop) { continue }
+    cause: Cause = if branches.is_empty() {
+      :too_much_drop(least, @max_drop)
+    } else {
+      :outlets_conflict(least, @max_drop)
+    }
+
+    problems.push(Problem { run: leg.row.name, cause })
+  }
+
+  problems
+}
+
 // The problems of the first round that has any.
 fn problems_in(draft: Draft) -> List<Problem> {
   own = own_problems(draft)
-  if own.is_empty() { World(draft).coordination_problems() } else { own }
+  if not own.is_empty() { return own }
+  world = World(draft)
+  if world.has_schedule(_ => true) { return [] }
+  uncoordinated = world.coordination_problems()
+  if uncoordinated.is_empty() { world.drop_problems() } else { uncoordinated }
 }
 
 // Returns what the program says: the schedule as CSV, or else the problems.
 fn check_world(draft: Draft) -> Text {
   job = draft.job()
   sized = sizing.size(job) catch e {
-    expect not e.problems.is_empty()
-    if own_problems(draft).is_empty() { expect not World(draft).has_schedule(_ => true) }
-    if not e.problems.all(problem => problem.cause is :too_much_drop(_, _)) {
-      expect e.problems == problems_in(draft)
-    } else {
-      expect problems_in(draft) == []
-    }
-
+    expect not e.problems.is_empty() and e.problems == problems_in(draft)
     return e.problems.map(problem => problem.message()).join("\n")
   }
 
@@ -355,14 +389,34 @@ fn check_world(draft: Draft) -> Text {
   printed
 }
 
+// A random limit is seldom near the edge, so this tries the tightest that can be met, and one step
+// less. Returns what the program says to the second.
+fn check_edge(draft: Draft) -> Text? {
+  if not own_problems(draft).is_empty() { return none }
+  world = World(draft)
+  if not world.coordinates(world.positions()) { return none }
+  least = try world.positions().map(at => world.least_limit(at)).max()
+  limit = least.ceil_div(one * one * 1000)
+  if limit <= 1 { return none }
+  expect check_world(Draft { ..draft, limit, voltage: none }).starts_with("run,")
+  refusal = check_world(Draft { ..draft, limit: limit - 1, voltage: none })
+  expect not refusal.starts_with("run,")
+  refusal
+}
+
 test "agrees with trying everything" (seed: Int) {
-  _ = check_world(each(Draft(seed), Draft.tangled(seed)))
+  draft = each(Draft(seed), Draft.tangled(seed))
+  _ = check_world(draft)
+  _ = check_edge(draft)
 }
 
 test "agrees with trying everything, in worlds with and without a schedule" {
   var answers = List.filled_by(3000, seed => check_world(Draft(seed)))
   expect 750 < answers.count(answer => answer.starts_with("run,")) < 2250
   for seed in 0..3000 { answers.push(check_world(Draft.tangled(seed))) }
+  for seed in 0..3000 {
+    answers.extend([Draft(seed), Draft.tangled(seed)].filter_map(draft => check_edge(draft)))
+  }
 
   // The drafts are varied enough to reach everything that the program can say.
   for words in [
@@ -386,6 +440,8 @@ test "agrees with trying everything, in worlds with and without a schedule" {
     "no cable carries",
     "coordinates with one that suits",
     "coordinates with all its branches",
+    "with the best cables",
+    "need different breakers",
   ] {
     expect answers.count(answer => answer.contains(words)) >= 5
   }

@@ -15,6 +15,7 @@ pub type Cause =
   | no_pair(upstream: List<Text>, branch: Text, downstream: List<Text>)
   | no_shared_breaker(upstream: List<Text>)
   | too_much_drop(least: Femtovolts, limit: Femtovolts)
+  | outlets_conflict(least: Femtovolts, limit: Femtovolts)
 
 pub table Gap | words: Str {
   missing     | "no factor"
@@ -44,5 +45,8 @@ fn Cause.explanation(self) -> Text {
     :too_much_drop(least, limit) =>
       "the drop from the supply is {units.drop_text(least)} V with the best cables all the way, "
         + "and the limit is {units.limit_text(limit)} V"
+    :outlets_conflict(least, limit) =>
+      "its outlets need different breakers to meet the limit of {units.limit_text(limit)} V, "
+        + "and the best that they can all have at once is {units.drop_text(least)} V"
   }
 }
