@@ -35,6 +35,18 @@ fn rows(sized: Sizing) -> List<List<Text>> {
 }
 
 fn cell(sized: Sizing, at: Size, column: Column) -> Text {
+  require at < sized.schedule.lines.size
+
+  spec checked = sized.schedule.lines[at]
+  claim if column is :derated_capacity_a {
+    units.shows_capacity(
+      result,
+      checked.cable.capacity.units * checked.heat.units * checked.grouping.units,
+    )
+  }
+
+  claim if column is :total_drop_v { units.shows_drop(result, sized.schedule.total_drops[at]) }
+
   runs = sized.schedule.job.wiring.runs
   run = runs[at]
   line = sized.schedule.lines[at]

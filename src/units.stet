@@ -40,13 +40,35 @@ pub fn voltage_drop(load: Amount, length: Amount, mv_per_amp_metre: Positive) ->
 
 pub fn number_text(number: Number) -> Text { number.text().without_trailing_zeros() }
 
+// The text is amps to two places. It's never above the capacity, nor as much as 0.01 A below it.
+pub spec fn shows_capacity(text: [u8], capacity: Int) -> Bool {
+  any hundredths: i128 {
+    text == fixed_point_text(hundredths, 2)
+      and hundredths * 10_000_000_000 <= capacity < (hundredths + 1) * 10_000_000_000
+  }
+}
+
+// The text is volts to three places. It's never below the drop, nor as much as 1 mV above it.
+pub spec fn shows_drop(text: [u8], drop: Int) -> Bool {
+  any millivolts: i128 {
+    text == fixed_point_text(millivolts, 3)
+      and (millivolts - 1) * 1_000_000_000_000 < drop <= millivolts * 1_000_000_000_000
+  }
+}
+
 // Rounds down, so that a cable never looks stronger than it is.
 pub fn capacity_text(capacity: Picoamps) -> Text {
+  require capacity >= 0
+  claim shows_capacity(result, capacity)
+
   fixed_point(capacity.floor_div(picoamps_per_amp / 100), places: 2)
 }
 
 // Rounds up, so that a drop never looks smaller than it is.
 pub fn drop_text(drop: Femtovolts) -> Text {
+  require drop >= 0
+  claim shows_drop(result, drop)
+
   fixed_point(-(-drop).floor_div(femtovolts_per_volt / 1000), places: 3)
 }
 
@@ -55,7 +77,8 @@ pub fn limit_text(limit: Femtovolts) -> Text {
 }
 
 fn fixed_point(steps: i128, places: Int) -> Text {
-  require steps >= 0
+  require steps >= 0, places > 0
+  claim result == fixed_point_text(steps, places)
 
   scale = 10.pow(places)
   "{steps / scale}.{Int(steps % scale).zero_pad(places)}"
