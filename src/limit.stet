@@ -7,7 +7,33 @@ pub table LimitError | message: LogLine {
   no_voltage         | "--max-drop is a percentage, so --voltage has to say of what"
 }
 
+// The number that stands before a unit, in ten-thousandths, if it's one that a limit may have.
+spec fn number_before(text: Str, unit: Str) -> Int? {
+  number = try Number.read((try text.strip_suffix(unit)).trim())
+  if 0 < number.units <= 10_000_000_000 { number.units } else { none }
+}
+
+// A volt is 10^15 femtovolts.
 pub fn read(text: Str, voltage: Positive?) -> Femtovolts {
+  spec volts_given = number_before(text, "V")
+  spec percent_given = number_before(text, "%")
+  claim succeeds
+    == (volts_given is not none
+      or (percent_given is some(percent) and percent <= 100 * 10_000 and voltage is not none))
+  claim if succeeds and volts_given is some(volts) {
+    result * 10_000 == volts * 1_000_000_000_000_000
+  }
+
+  claim if succeeds and percent_given is some(percent) {
+    voltage is some(supply)
+      and result * 100 * 10_000 * 10_000 == percent * supply.units * 1_000_000_000_000_000
+  }
+
+  // A percentage never allows more drop than the supply has to give.
+  claim if succeeds and percent_given is not none and voltage is some(supply) {
+    0 < result <= supply.units * 100_000_000_000
+  }
+
   if text.strip_suffix("V") is some(volts) { return units.femtovolts(positive(volts)) }
 
   percent = positive(text.strip_suffix("%") else fail LimitError.malformed)
