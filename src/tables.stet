@@ -1,7 +1,7 @@
 // The user's five tables.
 import csv
 import ./factors { Band }
-import ./sheet { Name, Sheet }
+import ./sheet { Name, Row, Sheet }
 import ./units { Number, Positive }
 
 // One conductor size, as installed by one method.
@@ -33,14 +33,58 @@ pub data Sheets {
 }
 
 data CableCells { method: Name, size_mm2: Positive, capacity_a: Positive?, mv_per_a_m: Positive? }
-data BreakerCells { breaker: Name, rating_a: Positive }
-data PairCells { upstream: Name, downstream: Name }
+pub data BreakerCells { breaker: Name, rating_a: Positive }
+pub data PairCells { upstream: Name, downstream: Name }
 
 CableCells is csv.Csv
 BreakerCells is csv.Csv
 PairCells is csv.Csv
 
+pub spec fn lists_breaker(rows: [Row<BreakerCells>], name: Str, rating: Number) -> Bool {
+  any row in rows { row.cells.breaker == name and row.cells.rating_a == rating }
+}
+
+pub spec fn lists_pair(rows: [Row<PairCells>], upstream: Str, downstream: Str) -> Bool {
+  any row in rows {
+    row.cells.upstream == upstream and row.cells.downstream == downstream
+  }
+}
+
+spec fn has_breaker(breakers: [Breaker], name: Str, rating: Number) -> Bool {
+  any breaker in breakers { breaker.name == name and breaker.rating == rating }
+}
+
+// No breaker was made up, changed or lost.
+pub spec fn has_breakers_of(breakers: [Breaker], rows: [Row<BreakerCells>]) -> Bool {
+  (every breaker in breakers { lists_breaker(rows, breaker.name, breaker.rating) })
+    and every row in rows { has_breaker(breakers, row.cells.breaker, row.cells.rating_a) }
+}
+
+pub spec fn has_distinct_names(breakers: [Breaker]) -> Bool {
+  every one in 0..breakers.size {
+    every other in 0..breakers.size {
+      if one != other { breakers[one].name != breakers[other].name }
+    }
+  }
+}
+
+// One breaker may be above another exactly if a row names the two, that way round.
+pub spec fn has_pairs_of(breakers: [Breaker], rows: [Row<PairCells>]) -> Bool {
+  every above in 0..breakers.size {
+    every below in 0..breakers.size {
+      breakers[above].downstream.has(below)
+        == lists_pair(rows, breakers[above].name, breakers[below].name)
+    }
+  }
+}
+
 pub fn read(sheets: Sheets) -> Tables {
+  claim if succeeds {
+    has_breakers_of(result.breakers, sheets.breakers.rows<BreakerCells>())
+      and has_distinct_names(result.breakers)
+      and has_pairs_of(result.breakers, sheets.coordination.rows<PairCells>())
+  }
+
   (cables, blanks) = read_cables(sheets.cables)
   temperature = factors.read_temperature(sheets.temperature)
   grouping = factors.read_grouping(sheets.grouping)
@@ -77,31 +121,73 @@ fn read_cables(file: Sheet) -> (Map<Text, List<Cable>>, Map<Text, Blank>) {
 }
 
 fn read_breakers(file: Sheet) -> List<Breaker> {
+  claim if succeeds { has_breakers_of(result, file.rows<BreakerCells>()) }
+  claim if succeeds { has_distinct_names(result) }
+  claim if succeeds {
+    every breaker in result { breaker.downstream.is_empty() }
+  }
+
+  rows = file.rows<BreakerCells>()
   var breakers = List<Breaker>(), lines = Map<Text, Int>()
-  for row in file.rows<BreakerCells>() {
+  for at, row in rows {
+    invariant breakers.size == at and has_distinct_names(breakers)
+    invariant every done, breaker in breakers {
+      breaker.name == rows[done].cells.breaker
+        and breaker.rating == rows[done].cells.rating_a
+        and lines.has(breaker.name)
+        and breaker.downstream.is_empty()
+    }
+
     name = row.cells.breaker
-    first = lines.get_or_insert(name, row.line)
-    if first != row.line {
+    if lines.get(name) is some(first) {
       fail file.mistake(row.line, "breaker {name} is already on line {first}")
     }
 
+    lines[name] = row.line
     breakers.push(Breaker { name, rating: row.cells.rating_a, downstream: Set() })
   }
 
+  prove every at, row in rows { has_breaker(breakers, row.cells.breaker, row.cells.rating_a) } by {
+    prove breakers[at].name == row.cells.breaker
+  }
+
+  prove every at, breaker in breakers { lists_breaker(rows, breaker.name, breaker.rating) }
   breakers.sort_by(breaker => breaker.rating)
   breakers
 }
 
 fn add_pairs(edit breakers: List<Breaker>, file: Sheet) {
-  var positions = Map<Text, Size>()
-  for at, breaker in breakers { positions[breaker.name] = at }
+  proved require every breaker in breakers { breaker.downstream.is_empty() }
+  proved require has_distinct_names(breakers)
+  claim differ_only_in_pairs(breakers, old breakers)
+  claim if succeeds { has_pairs_of(breakers, file.rows<PairCells>()) }
 
-  for row in file.rows<PairCells>() {
+  var positions = Map<Text, Size>()
+  for at, breaker in breakers {
+    invariant every name, position in positions {
+      position < at and breakers[position].name == name
+    }
+
+    positions[breaker.name] = at
+  }
+
+  rows = file.rows<PairCells>()
+  for at in 0..rows.size {
+    invariant differ_only_in_pairs(breakers, old breakers)
+    invariant has_pairs_of(breakers, rows[..at])
+
+    row = rows[at]
     upstream = positions.get(row.cells.upstream)
       else fail file.mistake(row.line, "there's no breaker called {row.cells.upstream}")
     downstream = positions.get(row.cells.downstream)
       else fail file.mistake(row.line, "there's no breaker called {row.cells.downstream}")
     breakers[upstream].downstream.add(downstream)
+  }
+}
+
+spec fn differ_only_in_pairs(these: [Breaker], those: [Breaker]) -> Bool {
+  these.size == those.size and every at in 0..these.size {
+    these[at].name == those[at].name and these[at].rating == those[at].rating
   }
 }
 
