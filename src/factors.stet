@@ -1,7 +1,7 @@
 // The derating tables for heat and for bundling. A factor is only ever looked up, and is never
 // interpolated or borrowed from a nearby row.
 import csv
-import ./sheet { Name, Sheet }
+import ./sheet { Name, Row, Sheet }
 import ./units { Factor, Number }
 
 // What a row has for its method if it applies to all of them.
@@ -41,17 +41,45 @@ pub fn look_up<T: Ordered>(bands: [Band<T>], method: Str, value: T) -> Lookup {
   if found is some(factor) { :found(factor) } else { :missing }
 }
 
-data TemperatureCells { method: Name, from_c: Number, to_c: Number, factor: Factor? }
-data GroupingCells { method: Name, from_bundled: Size, to_bundled: Size, factor: Factor? }
+pub data TemperatureCells { method: Name, from_c: Number, to_c: Number, factor: Factor? }
+pub data GroupingCells { method: Name, from_bundled: Size, to_bundled: Size, factor: Factor? }
 
 TemperatureCells is csv.Csv
 GroupingCells is csv.Csv
 
+// There's a band exactly where the file has a row with a factor, and it has that row's cells.
+pub spec fn has_heat_bands_of(bands: [Band<Number>], rows: [Row<TemperatureCells>]) -> Bool {
+  every band: Band<Number> {
+    bands.has(band) == any row in rows {
+      row.cells.method == band.method
+        and row.cells.from_c == band.low
+        and row.cells.to_c == band.high
+        and row.cells.factor == band.factor
+    }
+  }
+}
+
+pub spec fn has_grouping_bands_of(bands: [Band<Int>], rows: [Row<GroupingCells>]) -> Bool {
+  every band: Band<Int> {
+    bands.has(band) == any row in rows {
+      row.cells.method == band.method
+        and row.cells.from_bundled == band.low
+        and row.cells.to_bundled == band.high
+        and row.cells.factor == band.factor
+    }
+  }
+}
+
 // In both tables a blank factor is a value that the table lacks, which only matters to a run that
 // needs it.
 pub fn read_temperature(file: Sheet) -> List<Band<Number>> {
+  claim if succeeds { has_heat_bands_of(result, file.rows<TemperatureCells>()) }
+
+  rows = file.rows<TemperatureCells>()
   var bands = List<Band<Number>>()
-  for row in file.rows<TemperatureCells>() {
+  for at, row in rows {
+    invariant has_heat_bands_of(bands, rows[..at])
+
     cells = row.cells
     if cells.from_c > cells.to_c { fail file.mistake(row.line, "from_c is above to_c") }
     factor = cells.factor else continue
@@ -62,8 +90,13 @@ pub fn read_temperature(file: Sheet) -> List<Band<Number>> {
 }
 
 pub fn read_grouping(file: Sheet) -> List<Band<Int>> {
+  claim if succeeds { has_grouping_bands_of(result, file.rows<GroupingCells>()) }
+
+  rows = file.rows<GroupingCells>()
   var bands = List<Band<Int>>()
-  for row in file.rows<GroupingCells>() {
+  for at, row in rows {
+    invariant has_grouping_bands_of(bands, rows[..at])
+
     cells = row.cells
     if cells.from_bundled > cells.to_bundled {
       fail file.mistake(row.line, "from_bundled is above to_bundled")

@@ -32,13 +32,49 @@ pub data Sheets {
   coordination: Sheet,
 }
 
-data CableCells { method: Name, size_mm2: Positive, capacity_a: Positive?, mv_per_a_m: Positive? }
+pub data CableCells {
+  method: Name,
+  size_mm2: Positive,
+  capacity_a: Positive?,
+  mv_per_a_m: Positive?,
+}
+
 pub data BreakerCells { breaker: Name, rating_a: Positive }
 pub data PairCells { upstream: Name, downstream: Name }
 
 CableCells is csv.Csv
 BreakerCells is csv.Csv
 PairCells is csv.Csv
+
+pub spec fn lists_cable(rows: [Row<CableCells>], method: Str, cable: Cable) -> Bool {
+  any row in rows { is_row_for(row.cells, method, cable) }
+}
+
+spec fn is_row_for(cells: CableCells, method: Str, cable: Cable) -> Bool {
+  cells.method == method
+    and cells.size_mm2 == cable.size
+    and cells.capacity_a == cable.capacity
+    and cells.mv_per_a_m == cable.mv_per_amp_metre
+}
+
+// A method has a cable exactly if a row gives it all three of that cable's figures.
+pub spec fn has_cables_of(cables: Map<Text, List<Cable>>, rows: [Row<CableCells>]) -> Bool {
+  every method: Text {
+    every cable: Cable {
+      (cables.get(method) is some(sizes) and sizes.has(cable)) == lists_cable(rows, method, cable)
+    }
+  }
+}
+
+pub spec fn lists_blank(rows: [Row<CableCells>], method: Str) -> Bool {
+  any row in rows {
+    row.cells.method == method and (row.cells.capacity_a is none or row.cells.mv_per_a_m is none)
+  }
+}
+
+pub spec fn has_blanks_of(blanks: Map<Text, Blank>, rows: [Row<CableCells>]) -> Bool {
+  every method: Text { blanks.has(method) == lists_blank(rows, method) }
+}
 
 pub spec fn lists_breaker(rows: [Row<BreakerCells>], name: Str, rating: Number) -> Bool {
   any row in rows { row.cells.breaker == name and row.cells.rating_a == rating }
@@ -80,6 +116,22 @@ pub spec fn has_pairs_of(breakers: [Breaker], rows: [Row<PairCells>]) -> Bool {
 
 pub fn read(sheets: Sheets) -> Tables {
   claim if succeeds {
+    has_cables_of(result.cables, sheets.cables.rows<CableCells>())
+      and has_blanks_of(result.blanks, sheets.cables.rows<CableCells>())
+  }
+
+  claim if succeeds {
+    factors.has_heat_bands_of(
+      result.temperature,
+      sheets.temperature.rows<factors.TemperatureCells>(),
+    )
+      and factors.has_grouping_bands_of(
+        result.grouping,
+        sheets.grouping.rows<factors.GroupingCells>(),
+      )
+  }
+
+  claim if succeeds {
     has_breakers_of(result.breakers, sheets.breakers.rows<BreakerCells>())
       and has_distinct_names(result.breakers)
       and has_pairs_of(result.breakers, sheets.coordination.rows<PairCells>())
@@ -94,9 +146,16 @@ pub fn read(sheets: Sheets) -> Tables {
 }
 
 fn read_cables(file: Sheet) -> (Map<Text, List<Cable>>, Map<Text, Blank>) {
+  claim if succeeds { has_cables_of(result.0, file.rows<CableCells>()) }
+  claim if succeeds { has_blanks_of(result.1, file.rows<CableCells>()) }
+
+  rows = file.rows<CableCells>()
   var cables = Map<Text, List<Cable>>(), blanks = Map<Text, Blank>()
   var lines = Map<(Text, Number), Int>()
-  for row in file.rows<CableCells>() {
+  for at, row in rows {
+    invariant has_cables_of(cables, rows[..at])
+    invariant has_blanks_of(blanks, rows[..at])
+
     method = row.cells.method
     size = row.cells.size_mm2
     first = lines.get_or_insert((method, size), row.line)
@@ -115,7 +174,11 @@ fn read_cables(file: Sheet) -> (Map<Text, List<Cable>>, Map<Text, Blank>) {
     }
   }
 
-  for _, edit sizes in cables { sizes.sort_by(cable => cable.size) }
+  for _, edit sizes in cables {
+    invariant has_cables_of(cables, rows)
+
+    sizes.sort_by(cable => cable.size)
+  }
 
   (cables, blanks)
 }
@@ -151,7 +214,7 @@ fn read_breakers(file: Sheet) -> List<Breaker> {
     prove breakers[at].name == row.cells.breaker
   }
 
-  prove every at, breaker in breakers { lists_breaker(rows, breaker.name, breaker.rating) }
+  prove every breaker in breakers { lists_breaker(rows, breaker.name, breaker.rating) }
   breakers.sort_by(breaker => breaker.rating)
   breakers
 }
@@ -172,11 +235,10 @@ fn add_pairs(edit breakers: List<Breaker>, file: Sheet) {
   }
 
   rows = file.rows<PairCells>()
-  for at in 0..rows.size {
+  for at, row in rows {
     invariant differ_only_in_pairs(breakers, old breakers)
     invariant has_pairs_of(breakers, rows[..at])
 
-    row = rows[at]
     upstream = positions.get(row.cells.upstream)
       else fail file.mistake(row.line, "there's no breaker called {row.cells.upstream}")
     downstream = positions.get(row.cells.downstream)
