@@ -22,7 +22,7 @@ pub type Wiring { pub readonly runs: List<Run> }
     if run.feeder is some(feeder) { feeder < at }
   }
 
-data RunCells {
+pub data RunCells {
   run: Name,
   fed_from: Name,
   length_m: Amount,
@@ -34,24 +34,74 @@ data RunCells {
 
 RunCells is csv.Csv
 
+spec fn is_fed_from(runs: [Run], feeder: Size?, name: Str) -> Bool {
+  if feeder is some(above) {
+    above < runs.size and runs[above].name == name
+  } else {
+    name == "supply"
+  }
+}
+
+spec fn has_cells(run: Run, cells: RunCells) -> Bool {
+  run.name == cells.run
+    and run.length == cells.length_m
+    and run.load == cells.load_a
+    and run.method == cells.method
+    and run.ambient == cells.ambient_c
+    and run.bundled_with == cells.bundled_with
+}
+
+pub spec fn is_run_for(runs: [Run], run: Run, cells: RunCells) -> Bool {
+  has_cells(run, cells) and is_fed_from(runs, run.feeder, cells.fed_from)
+}
+
+// No run was made up, changed, lost or moved to another feeder.
+pub spec fn has_runs_of(runs: [Run], rows: [Row<RunCells>]) -> Bool {
+  (every run in runs {
+    any row in rows { is_run_for(runs, run, row.cells) }
+  })
+    and every row in rows {
+      any run in runs { is_run_for(runs, run, row.cells) }
+    }
+}
+
 // The rows may come in any order. In the result, each run is followed by all that it feeds, and
 // the branches of a run keep the file's order.
 pub fn read(file: Sheet) -> Wiring {
+  claim if succeeds { has_runs_of(result.runs, file.rows<RunCells>()) }
+
   rows = file.rows<RunCells>()
   if rows.is_empty() { fail file.mistake(1, "there are no runs") }
 
-  var from_supply = List<Size>(), branches = List.filled(rows.size, List<Size>())
-  for row, feeder_row in feeder_rows(file, rows) {
-    if feeder_row is some(above) { branches[above].push(row) } else { from_supply.push(row) }
-  }
-
+  (from_supply, branches) = branch_rows(file, rows)
   var wiring = Wiring { runs: [] }, is_reached = List.filled(rows.size, false)
   var waiting = List<(Size, Size?)>()
-  for row in reverse from_supply { waiting.push((row, none)) }
+  for row in reverse from_supply {
+    invariant are_ready(waiting, wiring.runs, rows)
+
+    waiting.push((row, none))
+  }
+
+  spec var sources = List<Size>()
   while waiting.pop() is some((row, feeder)) {
+    invariant are_ready(waiting, wiring.runs, rows)
+    invariant is_reached.size == rows.size and sources.size == wiring.runs.size
+    invariant every at, source in sources {
+      source < rows.size and is_run_for(wiring.runs, wiring.runs[at], rows[source].cells)
+    }
+
+    invariant every at in 0..rows.size {
+      if is_reached[at] { sources.has(at) }
+    }
+
     is_reached[row] = true
-    for branch in reverse branches[row] { waiting.push((branch, wiring.runs.size)) }
+    spec sources = sources + [row]
     wiring.add(rows[row].cells, feeder)
+    for branch in reverse branches[row] {
+      invariant are_ready(waiting, wiring.runs, rows)
+
+      waiting.push((branch, wiring.runs.size - 1))
+    }
   }
 
   if is_reached.find(false) is some(row) {
@@ -64,10 +114,31 @@ pub fn read(file: Sheet) -> Wiring {
   wiring
 }
 
-// Returns, for each row, the row that feeds it.
-fn feeder_rows(file: Sheet, rows: [Row<RunCells>]) -> List<Size?> {
+// Each row that's waiting to be added is paired with the run that it names as its feeder.
+spec fn are_ready(waiting: [(Size, Size?)], runs: [Run], rows: [Row<RunCells>]) -> Bool {
+  every item in waiting {
+    item.0 < rows.size and is_fed_from(runs, item.1, rows[item.0].cells.fed_from)
+  }
+}
+
+spec fn all_name(positions: [Size], rows: [Row<RunCells>], feeder: Str) -> Bool {
+  every at in positions { at < rows.size and rows[at].cells.fed_from == feeder }
+}
+
+// Returns the rows that the supply feeds, and for each row, the rows that it feeds.
+fn branch_rows(file: Sheet, rows: [Row<RunCells>]) -> (List<Size>, List<List<Size>>) {
+  claim if succeeds {
+    all_name(result.0, rows, "supply")
+      and result.1.size == rows.size
+      and every at, row in rows { all_name(result.1[at], rows, row.cells.run) }
+  }
+
   var by_name = Map<Text, Size>()
   for at, row in rows {
+    invariant every known, position in by_name {
+      position < at and rows[position].cells.run == known
+    }
+
     name = row.cells.run
     if name == supply {
       fail file.mistake(row.line, "a run can't be called {supply}")
@@ -80,8 +151,11 @@ fn feeder_rows(file: Sheet, rows: [Row<RunCells>]) -> List<Size?> {
     by_name[name] = at
   }
 
-  var feeders = List<Size?>()
-  for row in rows {
+  var from_supply = List<Size>(), branches = List.filled(rows.size, List<Size>())
+  for at, row in rows {
+    invariant all_name(from_supply, rows, "supply") and branches.size == rows.size
+    invariant every above in 0..rows.size { all_name(branches[above], rows, rows[above].cells.run) }
+
     fed_from = row.cells.fed_from
     if fed_from != supply and not by_name.has(fed_from) {
       fail file.mistake(
@@ -90,10 +164,14 @@ fn feeder_rows(file: Sheet, rows: [Row<RunCells>]) -> List<Size?> {
       )
     }
 
-    feeders.push(by_name.get(fed_from))
+    if by_name.get(fed_from) is some(above) {
+      branches[above].push(at)
+    } else {
+      from_supply.push(at)
+    }
   }
 
-  feeders
+  (from_supply, branches)
 }
 
 fn Wiring.add(edit self, cells: RunCells, feeder: Size?) {
