@@ -12,7 +12,7 @@ pub data Band<T> { method: Name, low: T, high: T, factor: Factor }
 
 pub type Lookup = found(Factor) | missing | conflicting
 
-spec fn covers<T: Ordered>(band: Band<T>, method: Str, value: T) -> Bool {
+pub spec fn covers<T: Ordered>(band: Band<T>, method: Str, value: T) -> Bool {
   (band.method == method or band.method == "*") and band.low <= value and value <= band.high
 }
 

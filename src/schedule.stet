@@ -34,6 +34,7 @@ spec fn meets_the_rules(job: Job, lines: [Line], at: Int) -> Bool {
 spec fn is_from_tables(tables: Tables, run: Run, line: Line) -> Bool {
   tables.cables.get(run.method) is some(cables)
     and cables.has(line.cable)
+    and not tables.blanks.has(run.method)
     and factors.gives(tables.temperature, run.method, run.ambient, line.heat)
     and factors.gives(tables.grouping, run.method, run.bundled_with, line.grouping)
 }
@@ -104,6 +105,7 @@ fn check_source(tables: Tables, run: Run, line: Line) -> Bool {
   claim result == is_from_tables(tables, run, line)
 
   tables.cables_for(run.method).has(line.cable)
+    and not tables.blanks.has(run.method)
     and factors.look_up(tables.temperature, run.method, run.ambient) == :found(line.heat)
     and factors.look_up(tables.grouping, run.method, run.bundled_with) == :found(line.grouping)
 }

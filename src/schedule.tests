@@ -1,4 +1,4 @@
-import ./samples
+import ./samples { TableRows }
 import ./units { Amount }
 
 // The feeder drops 30 A × 10 m × 7 mV = 2.1 V, and the lamp 16 A × 10 m × 18 mV = 2.88 V.
@@ -34,4 +34,16 @@ test "a schedule that breaks any one rule is refused" {
   expect certify(job, [feeder, Line { ..lamp, cable: Cable { ..lamp.cable, capacity: 99 } }])
     is none
   expect certify(feeder_and_lamp(volts: 4.9799), [feeder, lamp]) is none
+}
+
+test "a schedule is refused if its method has a blank cell, or its pair is listed the other way" {
+  runs: List<Str> = ["feeder,supply,10,30,C,30,0", "lamp,feeder,10,16,C,30,0"]
+  usual = TableRows {}
+  rows = each(
+    usual,
+    TableRows { cables: usual.cables + "C,25,,2\n" },
+    TableRows { coordination: "B16,M40\n" },
+  )
+  job = samples.job(runs, rows: rows)
+  expect (certify(job, [line(job, 6, "M40"), line(job, 2.5, "B16")]) is not none) == (rows == usual)
 }

@@ -1,0 +1,92 @@
+// A Schedule's rules are about the tables in memory. This joins them to the readers' claims, so
+// that they're about the rows of the user's files.
+import ./factors { Band, GroupingCells, TemperatureCells }
+import ./schedule { Schedule }
+import ./sheet { Row }
+import ./tables { BreakerCells, CableCells, PairCells, Sheets }
+import ./units { Factor }
+import ./wiring { Run }
+
+pub proof fn lines_are_from_the_files(schedule: Schedule, sheets: Sheets, at: Size) {
+  require tables.read(sheets) returns as_read and identical(as_read, schedule.job.tables)
+  require at < schedule.lines.size
+
+  spec run = schedule.job.wiring.runs[at]
+  spec line = schedule.lines[at]
+  spec breakers = schedule.job.tables.breakers
+  spec breaker = breakers[line.breaker]
+  claim tables.lists_cable(sheets.cables.rows<CableCells>(), run.method, line.cable)
+  claim not tables.lists_blank(sheets.cables.rows<CableCells>(), run.method)
+  claim tables.lists_breaker(sheets.breakers.rows<BreakerCells>(), breaker.name, breaker.rating)
+  claim if run.feeder is some(feeder) {
+    tables.lists_pair(
+      sheets.coordination.rows<PairCells>(),
+      breakers[schedule.lines[feeder].breaker].name,
+      breaker.name,
+    )
+  }
+
+  claim every factor: Factor {
+    lists_heat(sheets.temperature.rows<TemperatureCells>(), run, factor) == (factor == line.heat)
+  }
+
+  claim every factor: Factor {
+    lists_grouping(sheets.grouping.rows<GroupingCells>(), run, factor) == (factor == line.grouping)
+  }
+
+  spec temperature = schedule.job.tables.temperature
+  prove every band in temperature {
+    if factors.covers(band, run.method, run.ambient) {
+      lists_heat(sheets.temperature.rows<TemperatureCells>(), run, band.factor)
+    }
+  } by {
+    prove temperature.has(band)
+  }
+
+  prove every row in sheets.temperature.rows<TemperatureCells>() {
+    if row.cells.factor is some(factor) {
+      temperature.has(Band {
+        method: row.cells.method,
+        low: row.cells.from_c,
+        high: row.cells.to_c,
+        factor,
+      })
+    }
+  }
+
+  spec grouping = schedule.job.tables.grouping
+  prove every band in grouping {
+    if factors.covers(band, run.method, run.bundled_with) {
+      lists_grouping(sheets.grouping.rows<GroupingCells>(), run, band.factor)
+    }
+  } by {
+    prove grouping.has(band)
+  }
+
+  prove every row in sheets.grouping.rows<GroupingCells>() {
+    if row.cells.factor is some(factor) {
+      grouping.has(Band<Int> {
+        method: row.cells.method,
+        low: row.cells.from_bundled,
+        high: row.cells.to_bundled,
+        factor,
+      })
+    }
+  }
+}
+
+spec fn lists_heat(rows: [Row<TemperatureCells>], run: Run, factor: Factor) -> Bool {
+  any row in rows {
+    (row.cells.method == run.method or row.cells.method == "*")
+      and row.cells.from_c <= run.ambient <= row.cells.to_c
+      and row.cells.factor == factor
+  }
+}
+
+spec fn lists_grouping(rows: [Row<GroupingCells>], run: Run, factor: Factor) -> Bool {
+  any row in rows {
+    (row.cells.method == run.method or row.cells.method == "*")
+      and row.cells.from_bundled <= run.bundled_with <= row.cells.to_bundled
+      and row.cells.factor == factor
+  }
+}
