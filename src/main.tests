@@ -1,12 +1,14 @@
 // These tests run the real main on a simulated machine.
 import server/scenarios { CommandResult, run_command, start_command, write_file }
+import ./drafts { Draft, written }
+import ./model
 import ./samples { TableRows, runs_sheet }
+import ./sheet { Sheet }
 
 const command = "runs.csv --tables t --max-drop"
 
-fn with_runs(runs: [Str], scene: fn()) {
-  sheets = TableRows {}.sheets()
-  wiring = runs_sheet(runs)
+fn with_files(wiring: Sheet, rows: TableRows, scene: fn()) {
+  sheets = rows.sheets()
   files: List<(Str, [u8])> = [
     ("runs.csv", wiring.text.bytes),
     ("t/cables.csv", sheets.cables.text.bytes),
@@ -17,6 +19,8 @@ fn with_runs(runs: [Str], scene: fn()) {
   ]
   scenarios.run(main, autostart: false, files: files, scene)
 }
+
+fn with_runs(runs: [Str], scene: fn()) { with_files(runs_sheet(runs), TableRows {}, scene) }
 
 fn with_house(scene: fn()) {
   with_runs(["main,supply,10,30,C,30,0", "lamp,main,10,10,C,30,0"], scene)
@@ -53,6 +57,22 @@ test "names the runs and prints no schedule if a value is missing" with scenario
   })
 }
 
+test "the command says what the model does" (seed: Int) with scenarios {
+  draft = each(Draft(seed), Draft.tangled(seed))
+  voltage = if draft.voltage is none { "" } else { " --voltage {written(draft.voltage)}" }
+  problems = model.problems_in(draft).map(problem => "  {problem.message()}\n")
+  with_files(draft.runs_file(), draft.table_rows(), () => {
+    outcome = run_command("{command} {draft.limit_option()}{voltage} --csv")
+    if problems.is_empty() {
+      expect outcome.exit_code == 0
+      model.check_printed(draft, outcome.stdout)
+    } else {
+      expect outcome.exit_code == 1 and outcome.stdout == ""
+      expect outcome.stderr.ends_with("there is no schedule, because:\n{problems.join("")}")
+    }
+  })
+}
+
 test "warns of a feeder with less load than one of its branches" with scenarios {
   with_runs(["main,supply,1,5,C,30,0", "a,main,1,6,C,30,0", "b,main,1,9.5,C,30,0"], () => {
     outcome = run_command("{command} 5V")
@@ -70,6 +90,8 @@ test "says where the input is wrong" with scenarios {
       == refusal(2, `"u/cables.csv": no such file or folder`)
     unitless = run_command("{command} 5")
     expect unitless.exit_code == 2 and unitless.stderr.contains("as in 9.2V or 4%")
+
+    expect run_command("runs.csv --tables t").exit_code == 2
 
     write_file("t/breakers.csv", "breaker,rating_a\nB6,six\n")
     expect run_command("{command} 5V") == refusal(

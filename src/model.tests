@@ -270,6 +270,8 @@ fn World.check_schedule(self, printed: Str) {
   })
 }
 
+pub fn check_printed(draft: Draft, printed: Str) { World(draft).check_schedule(printed) }
+
 fn own_problems(draft: Draft) -> List<Problem> {
   runs_below(draft, "supply").flat_map(run => {
     lacks(draft, run).map(cause => Problem { run: run.name, cause })
@@ -366,7 +368,7 @@ fn World.drop_problems(self) -> List<Problem> {
 }
 
 // The problems of the first round that has any.
-fn problems_in(draft: Draft) -> List<Problem> {
+pub fn problems_in(draft: Draft) -> List<Problem> {
   own = own_problems(draft)
   if not own.is_empty() { return own }
   world = World(draft)
@@ -385,7 +387,7 @@ fn check_world(draft: Draft) -> Text {
 
   expect problems_in(draft) == []
   printed = report.as_csv(sized)
-  World(draft).check_schedule(printed)
+  check_printed(draft, printed)
   printed
 }
 

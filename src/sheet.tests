@@ -21,6 +21,9 @@ test "a mistake has its file, line and column" {
   expect mistake_in("name,amps\na,1\nb,-1\n") == "a.csv:3: amps: must be from 0 to 1,000,000"
   expect mistake_in("name,amps\na,1.00001\n")
     == "a.csv:2: amps: must be a number with at most 4 decimal places"
+  expect mistake_in("name,amps,Amps\na,1,5\n") == "a.csv:1: two columns have the same name"
+  expect mistake_in("name,amps\na,\n")
+    == "a.csv:2: amps: is empty, but must be a number with at most 4 decimal places"
   expect mistake_in("name,amps\na,1,5\n")
     == "a.csv:2: a row has a different number of cells than the header"
   expect mistake_in("name,amps\n{each("", "a\u{1b}b", "\"a\nb\"")},1\n")

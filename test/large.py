@@ -5,6 +5,7 @@ import csv
 import io
 import os
 import random
+import re
 import subprocess
 import time
 from fractions import Fraction
@@ -68,6 +69,14 @@ check("four levels", tower, 9)
 board = [("main", "supply", 50, 300)]
 board += [(f"r{at}", "main", rng.randint(1, 200), rng.randint(1, 30)) for at in range(50_000)]
 check("one board", board, 9)
+
+# With the same files and a tight limit, just the outlets that the best cables can't save are named.
+best = min(Fraction(millivolts) for _, millivolts in CABLES.values()) / 1000
+too_far = [name for name, _, length, load in board[1:] if (50 * 300 + length * load) * best > 1.25]
+command = [os.environ["PROGRAM"], "runs.csv", "--tables", ".", "--max-drop", "1.25V"]
+refusal = subprocess.run(command, capture_output=True, text=True)
+assert (refusal.returncode, refusal.stdout) == (1, "") and 0 < len(too_far) < 50_000
+assert re.findall(r"^  run (\w+): the drop", refusal.stderr, re.MULTILINE) == too_far
 
 chain = [(f"r{at}", f"r{at - 1}" if at else "supply", rng.randint(1, 30), 5) for at in range(2_000)]
 check("one chain", chain, 200, pairs={("B6", "B6")})

@@ -30,5 +30,12 @@ test ! -s out
 expect_exit 2 "$PROGRAM" missing --tables "$example/tables" --max-drop 9V
 expect_text err 'no such file or folder'
 
+# A schedule that couldn't be written in full mustn't look like a success.
+if [ -c /dev/full ]; then
+  expect_exit 3 sh -c '"$@" > /dev/full' sh \
+    "$PROGRAM" "$example/runs.csv" --tables "$example/tables" --max-drop 9.2V
+  expect_text err 'the output is incomplete'
+fi
+
 expect_exit 0 "$PROGRAM" --help
 expect_text out usage
