@@ -66,6 +66,9 @@ test "a feeder is named if its outlets can meet the limit, but not together" {
   expect outcome(job(runs, 2, rows))
     == "run a: its outlets need different breakers to meet the limit of 2 V, "
       + "and the best that they can all have at once is 5.000 V"
+
+  // c is exactly at this limit under Y, so it isn't at fault by itself.
+  expect outcome(job(runs, 1, rows)).starts_with("run a: its outlets need different breakers")
 }
 
 test "both runs are named if no pair coordinates" {

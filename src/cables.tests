@@ -57,6 +57,19 @@ test "each outlet that can't be reached within the limit is named" {
     """
 }
 
+// 99 branches with six sizes each have at most 1 + 99 × 5 worthwhile combinations.
+test "up to 500 combinations, the cables are the same as with no thinning" {
+  rows = TableRows { breakers: "B16,16\n", coordination: "B16,B16\n" }
+  runs = ["top,supply,60,16,C,30,0"]
+    + List.filled_by(99, at => "r{at},top,{10 + at}.{at},{1 + at % 16},C,30,0")
+  for tenths in 80..600 {
+    given = job(runs.map(run => run[..]), units.Number.units(tenths * 1000), rows)
+    ratings = given.wiring.runs.map(_ => given.tables.breakers[0].rating)
+    found = for_each_run(given)
+    expect choose(given, found, ratings) == choose(given, found, ratings, detail: 1_000_000)
+  }
+}
+
 // The model's buildings are too small to be thinned at many levels, and these aren't.
 test "after heavy thinning of a deep tree, no cable can be made smaller" {
   rows = TableRows { breakers: "B16,16\n", coordination: "B16,B16\n" }
