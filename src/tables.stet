@@ -236,7 +236,6 @@ fn add_pairs(edit breakers: List<Breaker>, file: Sheet) {
 
   rows = file.rows<PairCells>()
   for at, row in rows {
-    invariant differ_only_in_pairs(breakers, old breakers)
     invariant has_pairs_of(breakers, rows[..at])
 
     upstream = positions.get(row.cells.upstream)

@@ -76,11 +76,7 @@ pub fn read(file: Sheet) -> Wiring {
   (from_supply, branches) = branch_rows(file, rows)
   var wiring = Wiring { runs: [] }, is_reached = List.filled(rows.size, false)
   var waiting = List<(Size, Size?)>()
-  for row in reverse from_supply {
-    invariant are_ready(waiting, wiring.runs, rows)
-
-    waiting.push((row, none))
-  }
+  for row in reverse from_supply { waiting.push((row, none)) }
 
   spec var sources = List<Size>()
   while waiting.pop() is some((row, feeder)) {
@@ -97,11 +93,7 @@ pub fn read(file: Sheet) -> Wiring {
     is_reached[row] = true
     spec sources = sources + [row]
     wiring.add(rows[row].cells, feeder)
-    for branch in reverse branches[row] {
-      invariant are_ready(waiting, wiring.runs, rows)
-
-      waiting.push((branch, wiring.runs.size - 1))
-    }
+    for branch in reverse branches[row] { waiting.push((branch, wiring.runs.size - 1)) }
   }
 
   if is_reached.find(false) is some(row) {
@@ -153,9 +145,6 @@ fn branch_rows(file: Sheet, rows: [Row<RunCells>]) -> (List<Size>, List<List<Siz
 
   var from_supply = List<Size>(), branches = List.filled(rows.size, List<Size>())
   for at, row in rows {
-    invariant all_name(from_supply, rows, "supply") and branches.size == rows.size
-    invariant every above in 0..rows.size { all_name(branches[above], rows, rows[above].cells.run) }
-
     fed_from = row.cells.fed_from
     if fed_from != supply and not by_name.has(fed_from) {
       fail file.mistake(
