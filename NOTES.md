@@ -20,6 +20,7 @@
    run is named and I get no schedule.
 6. I'm only told that nothing fits if no choice of cables and breakers would do.
 7. The deciding constraint is true: it's what the next smaller cable would break.
+8. A refusal names the runs at fault and no others, and its reasons and figures are true.
 
 ## Other rules
 - Names of runs, breakers and methods are matched exactly, including case. Column names aren't.
@@ -33,6 +34,9 @@
 - Between breakers of the same rating, the first in breakers.csv that works is chosen.
 - A larger size needn't have more capacity or less drop. The table is taken at its word, as is a
   listed pair of breakers, whatever their ratings.
+- "Breaker raised to coordinate" is noted if the breaker is rated above the lowest that covers the
+  load, unless the constraint is already "coordination".
+- "Voltage drop to" names the outlet with the most drop at or below the run, and the first in a tie.
 - A feeder with less load than one of its branches gets a warning, and is still sized as given.
 - Problems come in three rounds: what each run lacks on its own, then coordination, then voltage
   drop. The first round that has any reports them together. A mistake in a file is reported alone.

@@ -71,19 +71,42 @@ Numbers have at most four decimal places. Sizes, currents, lengths and drops go 
 | voltage drop to X | would put outlet X over the limit |
 
 ## What's proved and what's tested
+The proofs start from the rows of your files, once the CSV has been split into cells and the cells
+read as names and numbers. They end at the text of the schedule's cells for capacity and drop.
+
+**Proved,** for any files that are accepted:
+- Each run has the figures of its row and the feeder that its row names, and no row is left out.
+- The cables, factors and breakers are exactly those that the rows give.
+- Two breakers count as coordinating exactly if a row has their two names, that way round.
+- A factor's lookup comes up empty only if no row that has a factor covers the run, and reports a
+  conflict only if the table doesn't give the run one factor alone.
+- The limit is exactly the volts given, or that percentage of `--voltage`. It's accepted exactly if
+  it has its unit and is in range, and for a percentage, has a voltage.
+- A printed capacity is at most the true one, by less than 0.01 A. A printed drop is at least the
+  true one, by less than 1 mV.
+
 **Checked on every run of the program,** by a check that is proved to accept a schedule exactly when
-all of this holds for the tables and wiring as they were read:
+all of this holds:
 - Every run has a cable that the table lists for its method, and the only two factors that the tables
-  give it.
+  give it. No row of cables.csv for that method has a blank.
 - Every breaker is rated for at least its load, and at most its cable's capacity after both factors.
 - Every breaker is listed as coordinating with the one above it.
 - The drop from the supply to the end of every run is within the limit.
 
-It's proved that a `Schedule`, which is what gets printed, can't exist otherwise. The search isn't
-proved: if it ever proposed a bad schedule, the program would crash and print none. It's also proved
-that a factor is reported missing only if no row that has a factor covers the run.
+It's proved that a `Schedule`, which is what gets printed, can't exist otherwise, and that the cable,
+breaker, pair and factors of each of its lines are rows of the files. The search isn't proved: if it
+ever proposed a bad schedule, the program would crash and print none.
 
-**Only tested:** reading the files and the limit, printing, and the wording of problems. So are that
-a schedule is found whenever one exists, that it uses the least copper, and that each deciding
-constraint is true. Those three are compared with trying every combination on thousands of small
-buildings. A script checks schedules of 50,000 runs, which take about a second each.
+**Only tested, against a model** that tries every combination on thousands of buildings of up to five
+runs. They have two methods, fractions, shuffled rows, blank cells, missing or conflicting factors,
+and tables in which larger isn't better. Each is also tried at the tightest limit that it can meet,
+and just under it.
+- A schedule is found whenever one exists, with each run once and in order.
+- Each breaker is the lowest that will do under those above it, and the cables use the least copper.
+- Every cell of the CSV is right, including "Decided by" and the note on a raised breaker.
+- A refusal names exactly the runs at fault, with the right reasons and figures.
+
+**Only tested, by examples:** splitting the CSV and reading its cells, refusing mistakes such as a
+repeated name or size, the table's layout and last line, the wording of problems, the warning and the
+exit codes. That the command hands each file and option to the right reader is only tested too.
+A script checks schedules of 50,000 runs, which take about a second each, and one refusal of that size.
