@@ -17,6 +17,14 @@ test "cold surroundings aren't blamed for a size" {
   expect size(job(["a,supply,1,19,C,10,0"], rows: rows)).constraints == [:breaker_rating]
 }
 
+// In the cold, 1.5 mm² carries 21.6 A. That's enough for a 20 A breaker until it's bundled.
+test "grouping is named if a cable would do in the cold on its own" {
+  rows = TableRows { temperature: "*,10,10,1.2\n" }
+  load = each(17, 19)
+  expect size(job(["a,supply,1,{load},C,10,0"], rows: rows)).constraints == [:smallest_size]
+  expect size(job(["a,supply,1,{load},C,10,1"], rows: rows)).constraints == [:grouping]
+}
+
 // 1.5 mm² has 18 A in the table, so no breaker could save it, and nor could cooler surroundings.
 test "the breaker isn't blamed if the derated cable can't even carry the load" {
   expect size(job(["a,supply,1,17,C,40,0"])).constraints == [:load]
