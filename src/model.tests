@@ -449,6 +449,35 @@ test "agrees with trying everything, in worlds with and without a schedule" {
   }
 }
 
+// Says whether the program can size a run on its own with just this size on offer, no length to
+// drop along, and nothing that shrinks the cable's capacity.
+fn fits_underated(draft: Draft, run: RunRow, size: Int) -> Bool {
+  var eased = Draft {
+    ..draft,
+    runs: [RunRow { ..run, fed_from: "supply", length: 0 }],
+    cables: draft.cables.filter(cable => cable.size == size),
+  }
+
+  for edit row in eased.temperature { row.factor = row.factor.map(factor => max(factor, one)) }
+  for edit row in eased.grouping { row.factor = row.factor.map(factor => max(factor, one)) }
+  _ = sizing.size(eased.job()) catch _ { return false }
+  true
+}
+
+// This acts on "Decided by" as an engineer would, so it can't share a slip with either definition.
+test "load or breaker rating is blamed only if the smaller cable fails without derating too" {
+  for seed in 0..3000 {
+    draft = Draft(seed)
+    sized = sizing.size(draft.job()) catch _ { continue }
+    for at, leg in World(draft).legs {
+      chosen = sized.schedule.lines[at].cable.size.units
+      smaller = leg.wires.last_where(wire => wire.size < chosen) else continue
+      expect fits_underated(draft, leg.row, smaller.size)
+        == (sized.constraints[at] is not :load | :breaker_rating)
+    }
+  }
+}
+
 test "with the coarsest thinning, the cables are safe and none can be made smaller" {
   for seed in 0..3000 {
     draft = Draft(seed)
