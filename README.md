@@ -70,6 +70,8 @@ Numbers have at most four decimal places. Sizes, currents, lengths and drops go 
 | coordination | carries that breaker, but not the higher one that coordination needs |
 | voltage drop to X | would put outlet X over the limit |
 
+A cable that isn't derated still has any factor above 1 that it gets for cold surroundings.
+
 ## What's proved and what's tested
 The proofs start from the rows of your files, once the CSV has been split into cells and the cells
 read as names and numbers. They end at the text of the schedule's cells for capacity and drop.

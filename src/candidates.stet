@@ -23,6 +23,11 @@ pub fn Candidates.carries(self, cable: Cable, amps: Amount) -> Bool {
   units.picoamps(amps) <= @capacity(cable)
 }
 
+// Only a factor below 1 derates, so a cable keeps what it gains from cold surroundings.
+pub fn Candidates.carries_underated(self, cable: Cable, amps: Amount) -> Bool {
+  units.picoamps(amps) <= units.derated(cable.capacity, max(@heat, 1), max(@grouping, 1))
+}
+
 pub fn Candidates.drop_along(self, cable: Cable) -> Femtovolts {
   units.voltage_drop(@run.load, @run.length, cable.mv_per_amp_metre)
 }

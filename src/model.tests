@@ -207,8 +207,9 @@ fn World.decided_by(self, picks: [Pick], at: Int) -> Text {
   leg = @legs[at]
   lowest = lowest_rating(@breakers, leg.row.load) else panic("the run has a breaker")
   rating = @breakers[picks[at].breaker].rating
-  is_too_small = not leg.carries(wire, lowest) and leg.wires[wire].capacity < lowest
-  is_derated = not leg.carries(wire, lowest) and leg.wires[wire].capacity >= lowest
+  could_carry = leg.wires[wire].capacity * max(leg.heat, one) >= lowest * one
+  is_too_small = not leg.carries(wire, lowest) and not could_carry
+  is_derated = not leg.carries(wire, lowest) and could_carry
 
   worst = @outlets(at).min_by(outlet => -@drop_to(shrunk, outlet)) else panic("there's an outlet")
 
