@@ -15,6 +15,11 @@ test "reads what a spreadsheet writes" {
     == [Row { line: 4, cells: Sample { name: "hall, east", amps: 1.5 } }]
 }
 
+test "extra columns are ignored even if they share a name" {
+  expect samples("name,note,amps,{each("note", "Note")}\na,x,1,y\n")
+    == [Row { line: 2, cells: Sample { name: "a", amps: 1 } }]
+}
+
 test "a mistake has its file, line and column" {
   expect mistake_in("") == "a.csv:1: there's no column called name"
   expect mistake_in("name\n") == "a.csv:1: there's no column called amps"
