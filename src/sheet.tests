@@ -20,6 +20,31 @@ test "extra columns are ignored even if they share a name" {
     == [Row { line: 2, cells: Sample { name: "a", amps: 1 } }]
 }
 
+// A column that isn't read. Most headings come from a short list, so that they often repeat.
+data Extra { position: u8, heading: Text, stock_heading: u8, cell: Text }
+
+const stock_headings: List<Text> = ["note", " Note", "", " ", "unit\r\n(SI)", "a \"b\", c", "1"]
+
+test "extra columns change nothing, whatever they hold and wherever they are" (
+  extras: List<Extra>,
+  has_byte_order_mark: Bool,
+) {
+  var header: List<Text> = ["Name", " amps"], cells: List<Text> = ["a", "1.5"]
+  for extra in extras {
+    heading = stock_headings.get(Int(extra.stock_heading) % 10) else "x{extra.heading}"
+    at = Int(extra.position) % (header.size + 1)
+    header.insert(at, heading)
+    cells.insert(at, extra.cell)
+  }
+
+  var writer = csv.Writer.for_programs(',')
+  writer.write_row(header)
+  top = (if has_byte_order_mark { "\u{feff}" } else { "" }) + writer.take_text()
+  writer.write_row(cells)
+  expect samples(top + writer.take_text())
+    == [Row { line: top.count("\n") + 1, cells: Sample { name: "a", amps: 1.5 } }]
+}
+
 test "a mistake has its file, line and column" {
   expect mistake_in("") == "a.csv:1: there's no column called name"
   expect mistake_in("name\n") == "a.csv:1: there's no column called amps"
