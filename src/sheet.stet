@@ -28,12 +28,8 @@ pub fn Sheet.rows<T: csv.Csv + Owned>(self) -> List<Row<T>> {
 }
 
 fn decode_rows<T: csv.Csv + Owned>(sheet: Sheet) -> List<Row<T>> {
-  var reader = csv.named_reader(sheet.text, ',')
-  reader.rename_columns(name => name.trim().lower_ascii())
-  for column in csv.column_names<T>() {
-    if not reader.names.has(column) { fail sheet.mistake(1, "there's no column called {column}") }
-  }
-
+  text = with_plain_header(sheet, csv.column_names<T>())
+  var reader = csv.named_reader(text, ',')
   var rows = List<Row<T>>()
   while reader.next() {
     // Spreadsheets write an empty row as a line of commas.
@@ -43,4 +39,25 @@ fn decode_rows<T: csv.Csv + Owned>(sheet: Sheet) -> List<Row<T>> {
   }
 
   rows
+}
+
+// Spells the headings of `columns` as the record does. The library refuses any heading that's
+// repeated, so each of the others gets its position in front. They keep their line breaks, and so
+// every row keeps its line number.
+fn with_plain_header(sheet: Sheet, columns: [Text]) -> Text {
+  var header = csv.reader(sheet.text, ',')
+  _ = header.next()
+  names = header.row.map(heading => heading.trim().lower_ascii())
+  for column in columns {
+    if not names.has(column) { fail sheet.mistake(1, "there's no column called {column}") }
+  }
+
+  changes = List<csv.Change>.filled_by(names.size, at => {
+    heading = if columns.has(names[at]) { names[at] } else { "{at}:{header.row[at]}" }
+    :set(header.row_number, at, heading)
+  })
+
+  csv.with_changes(sheet.text, csv.Writer.for_programs(','), changes) catch csv.MissingRow(_) {
+    panic("the header was just read")
+  }
 }
