@@ -59,3 +59,7 @@ test "a mistake has its file, line and column" {
   expect mistake_in("name,amps\n{each("", "a\u{1b}b", "\"a\nb\"")},1\n")
     == "a.csv:2: name: can't be blank or hold a control character"
 }
+
+test "a missing column is reported on the header's line" {
+  expect mistake_in("\n\nname\na\n") == "a.csv:3: there's no column called amps"
+}
