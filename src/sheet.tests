@@ -63,3 +63,18 @@ test "a mistake has its file, line and column" {
 test "a missing column is reported on the header's line" {
   expect mistake_in("\n\nname\na\n") == "a.csv:3: there's no column called amps"
 }
+
+test "blank lines at the top move every kind of mistake down by as many" {
+  text = each(
+    "name\na\n",
+    "name,amps,Amps\n",
+    "name,\"amps\n",
+    "name,amps\na\n",
+    "name,amps\na,1\nb,x\n",
+    "name,amps\na\"b,1\n",
+  )
+  count = each(1..4)
+  (place, some(message)) = mistake_in(text).cut(' ') else panic("there's a mistake")
+  line = place.split(':').get(1)?.to_int() else panic("it has a line")
+  expect mistake_in(each("\n", "\r\n").repeat(count) + text) == "a.csv:{line + count}: {message}"
+}
