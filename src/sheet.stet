@@ -49,7 +49,9 @@ fn with_plain_header(sheet: Sheet, columns: [Text]) -> Text {
   _ = header.next()
   names = header.row.map(heading => heading.trim().lower_ascii())
   for column in columns {
-    if not names.has(column) { fail sheet.mistake(1, "there's no column called {column}") }
+    if not names.has(column) {
+      fail sheet.mistake(header.line, "there's no column called {column}")
+    }
   }
 
   changes = List<csv.Change>.filled_by(names.size, at => {
