@@ -27,7 +27,7 @@ end, and is rounded up. The sizing itself rounds nothing.
 
 If the tables lack a value or nothing fits, the runs are named on standard error, no schedule is
 printed, and the exit code is 1. It's 2 for a mistake in a file or an option, and 3 if the output
-couldn't be written.
+couldn't be written, or 141 if it went to a pipe that was closed.
 
 ## The files
 All are CSV in UTF-8, with a header row. Columns may be in any order, and extra ones are ignored.
@@ -57,7 +57,9 @@ Numbers have at most four decimal places. Sizes, currents, lengths and drops go 
    everything below it.
 2. Under those breakers, cables are enlarged for voltage drop wherever that uses the least copper
    (size × length) overall, be it one shared feeder or many branches. If a feeder's branches have
-   more than 500 worthwhile combinations, it keeps a spread of them, and may use a little more.
+   more than 500 worthwhile combinations, it keeps a spread of them, and may use more. In trials,
+   that was under 0.2% on branching buildings, but up to 7% with 50 runs in series, and over 50% with
+   1,000.
 
 "Decided by" says why the next smaller size in your table won't do:
 
@@ -74,7 +76,8 @@ A cable that isn't derated still has any factor above 1 that it gets for cold su
 
 ## What's proved and what's tested
 The proofs start from the rows of your files, once the CSV has been split into cells and the cells
-read as names and numbers. They end at the text of the schedule's cells for capacity and drop.
+read as names and numbers. They end at the text of the schedule's cells for capacity and drop. That
+the other cells, **including the size and the breaker,** show what was checked is only tested.
 
 **Proved,** for any files that are accepted:
 - Each run has the figures of its row and the feeder that its row names, and no row is left out.
@@ -84,8 +87,8 @@ read as names and numbers. They end at the text of the schedule's cells for capa
   conflict only if the table doesn't give the run one factor alone.
 - The limit is exactly the volts given, or that percentage of `--voltage`. It's accepted exactly if
   it has its unit and is in range, and for a percentage, has a voltage.
-- A printed capacity is at most the true one, by less than 0.01 A. A printed drop is at least the
-  true one, by less than 1 mV.
+- In the schedule's rows, a capacity is at most the true one, by less than 0.01 A, and a drop is at
+  least the true one, by less than 1 mV.
 
 **Checked on every run of the program,** by a check that is proved to accept a schedule exactly when
 all of this holds:
@@ -107,6 +110,9 @@ and just under it.
 - Each breaker is the lowest that will do under those above it, and the cables use the least copper.
 - Every cell of the CSV is right, including "Decided by" and the note on a raised breaker.
 - A refusal names exactly the runs at fault, with the right reasons and figures.
+
+**Only tested, on generated files:** that extra columns change nothing, and that "Decided by" blames
+the load or the breaker rating only if the smaller cable is refused without derating too.
 
 **Only tested, by examples:** splitting the CSV and reading its cells, refusing mistakes such as a
 repeated name or size, the table's layout and last line, the wording of problems, the warning and the
