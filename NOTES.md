@@ -8,25 +8,6 @@
   the run gets the `*` factor, with no warning. If the blank stands for a printed table's dash, "not
   at this temperature", the run should be refused. A row whose method is misspelled is passed over
   in the same way, where it would otherwise have been reported as a conflict.
-- **Does a feeder's load include its branches?** We take each run's load as the whole design current
-  in that run, and never add loads up, since only the engineer knows the diversity. So a feeder
-  entered as 20 A above ten branches of 16 A gets no warning, and its drop is worked out for 20 A.
-- **Does "cables bundled with it" count the run itself?** We say no, so a cable on its own has 0.
-  Printed tables usually count it, so they have to be typed in with one taken off each count.
-- **What about a temperature or a count between two rows of a table?** Interpolating or taking the
-  next row would be a guess, so the run is refused. A row can state a range to cover it.
-- **May a factor be above 1?** The spec says that factors shrink capacity, but printed tables go
-  above 1 for cold surroundings. We accept up to 2 for temperature and up to 1 for grouping, so that
-  87 typed for 0.87 is refused.
-- **Should a feeder's breaker be chosen to spare its branches?** We take the lowest that works, and
-  the first listed in a tie, even if that puts a 5 A branch on 32 A where another would allow 6 A.
-- **Does the least copper matter on long chains of runs?** We trade it for speed, and README.md says
-  by how much. Keeping more combinations would take more time and memory.
-- **Is `--csv` for spreadsheets or for programs?** It's a bit of each. A name that could run as a
-  formula gets a `'` in front, so `-W1` comes out as `'-W1`. But names such as `1.10` and `01` are
-  left as they are, and a spreadsheet may read them as numbers.
-- **May a table be a link to a file outside its folder?** We say no, so that a folder from someone
-  else can't reach other files. The message is just "access is denied". The folder may be a link.
 
 ## Rules that must always hold
 1. No breaker is rated below the load of its run.
@@ -48,6 +29,8 @@
 - A blank capacity or drop in cables.csv stops every run of that method, since the right size might
   be that one. To say that a size isn't available, leave its row out.
 - Between breakers of the same rating, the first in breakers.csv that works is chosen.
+- A feeder takes the lowest breaker that works, even if that puts a 5 A branch on 32 A where another
+  would allow 6 A.
 - A larger size needn't have more capacity or less drop. The table is taken at its word.
 - A column that's read may only appear once. Extra columns may share a name.
 - "Breaker raised to coordinate" is noted if the breaker is rated above the lowest that covers the
@@ -55,6 +38,7 @@
 - Since drops are rounded up, one may print just above a limit that has more than three decimals.
 - "Voltage drop to" names the outlet with the most drop at or below the run, and the first in a tie.
 - A feeder with less load than one of its branches gets a warning, and is still sized as given.
+  One that's only below their sum gets none, since only the engineer knows the diversity.
 - Problems come in three rounds: what each run lacks on its own, then coordination, then voltage
   drop. The first round that has any reports them together. A mistake in a file is reported alone.
 - For coordination, the feeder is named, with each branch that rules out all of its breakers. The

@@ -25,6 +25,9 @@ The limit can also be in volts, as in `--max-drop 9.2V`, and `--csv` prints the 
 Capacity is after both deratings, and is rounded down. Total drop is from the supply to the run's far
 end, and is rounded up. The sizing itself rounds nothing.
 
+In the CSV, a name that could run as a formula gets a `'` in front, so `-W1` comes out as `'-W1`.
+Names such as `1.10` and `01` are left as they are, and a spreadsheet may read them as numbers.
+
 If the tables lack a value or nothing fits, the runs are named on standard error, no schedule is
 printed, and the exit code is 1. It's 2 for a mistake in a file or an option, and 3 if the output
 couldn't be written, or 141 if it went to a pipe that was closed.
@@ -49,17 +52,22 @@ Numbers have at most four decimal places. Sizes, currents, lengths and drops go 
 - A run drops `load_a × length_m × mv_per_a_m` millivolts, so that figure has to include the return
   conductor. Use separate methods for other cable types, such as three-phase or aluminium.
 - A row of factors covers its range, including both ends, and `*` as its method means every method.
-  A run that no row covers, or that two rows give different factors, is refused.
+  A run that no row covers, or that two rows give different factors, is refused. Nothing is
+  interpolated.
+- A factor goes up to 2 for temperature, and up to 1 for grouping. Only one below 1 counts as
+  derating.
 - Two breakers coordinate only if that very pair is listed.
+- A table may not be a link to a file outside its folder. That's one cause of "access is denied".
+  The folder itself may be a link.
 
 ## How it chooses
 1. From the supply down, each run gets the lowest rated breaker that still leaves a way to finish
    everything below it.
 2. Under those breakers, cables are enlarged for voltage drop wherever that uses the least copper
    (size × length) overall, be it one shared feeder or many branches. If a feeder's branches have
-   more than 500 worthwhile combinations, it keeps a spread of them, and may use more. In trials,
-   that was under 0.2% on branching buildings, but up to 7% with 50 runs in series, and over 50% with
-   1,000.
+   more than 500 worthwhile combinations, it keeps a spread of them for speed, and may use more.
+   In trials, that was under 0.2% on branching buildings, but up to 7% with 50 runs in series, and
+   over 50% with 1,000.
 
 "Decided by" says why the next smaller size in your table won't do:
 

@@ -30,6 +30,16 @@ test ! -s out
 expect_exit 2 "$PROGRAM" missing --tables "$example/tables" --max-drop 9V
 expect_text err 'no such file or folder'
 
+# The folder of tables may be a link, but a table may not be a link out of it.
+mkdir tables
+cp "$example"/tables/*.csv tables
+ln -s tables linked
+expect_exit 0 "$PROGRAM" "$example/runs.csv" --tables linked --max-drop 9.2V
+mv tables/cables.csv .
+ln -s ../cables.csv tables/cables.csv
+expect_exit 2 "$PROGRAM" "$example/runs.csv" --tables tables --max-drop 9.2V
+expect_text err 'access is denied'
+
 # A schedule that couldn't be written in full mustn't look like a success.
 if [ -c /dev/full ]; then
   expect_exit 3 sh -c '"$@" > /dev/full' sh \
