@@ -128,3 +128,49 @@ test "a reader that goes away ends the tool with 141" with scenarios {
     expect process.wait_for_exit(1m) == 141
   })
 }
+
+// Sound tables, which the tests below each add a slip to.
+const sound_tables = TableRows {
+  cables: "conduit,1.5,16.5,29\nconduit,2.5,23,18\nconduit,4,30,11\nconduit,6,38,7.3\n"
+    + "conduit,10,52,4.4\nclipped,1.5,19,29\nclipped,2.5,27,18\n",
+  temperature: "*,10,30,1\n*,46,50,0.71\n",
+  grouping: "*,0,0,1\nconduit,1,1,0.8\n",
+  breakers: "B6,6\nB16,16\nB32,32\nS32,32\nC50,50\n",
+  coordination: "B32,B6\nC50,B32\n",
+}
+
+const loft = "loft,supply,10,14,conduit,48,0"
+
+// Sizes the runs, after adding `rows` to the end of one of the sound tables.
+fn expect_with_rows(runs: [Str], file: Str, rows: Str, expected: CommandResult) {
+  with_files(runs_sheet(runs), sound_tables, () => {
+    sound = scenarios.read_file("t/{file}") else panic("it was written")
+    write_file("t/{file}", sound + rows)
+    expect run_command("{command} 9.2V --csv") == expected
+  })
+}
+
+fn csv_schedule(rows: Str) -> CommandResult {
+  header =
+    "run,fed_from,size_mm2,breaker,load_a,rating_a,derated_capacity_a,total_drop_v,decided_by"
+  CommandResult { stdout: "{header}\n{rows}" }
+}
+
+test "a blank factor for a method isn't replaced by the one for all methods" with scenarios {
+  expect_with_rows([loft], "temperature.csv", "conduit,46,50,\n", refusal(1, """
+    there is no schedule, because:
+      run loft: temperature.csv has no factor for 48 °C by method conduit
+    """))
+}
+
+test "a blank factor for all methods isn't replaced by the method's own" with scenarios {
+  expect_with_rows(["hall,supply,10,5,conduit,30,1"], "grouping.csv", "*,1,3,\n", refusal(1, """
+    there is no schedule, because:
+      run hall: grouping.csv has no factor for a cable bundled with 1 by method conduit
+    """))
+}
+
+test "a blank factor that covers no run changes nothing" with scenarios {
+  expected = csv_schedule("loft,supply,2.5,B16,14,16,16.33,2.520,heat\n")
+  expect_with_rows([loft], "temperature.csv", "clipped,46,50,\nconduit,51,55,\n", expected)
+}
