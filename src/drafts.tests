@@ -145,9 +145,13 @@ fn Dice.factors(edit self, starts: [Int], factors: [Int]) -> List<FactorRow> {
 
       if not @is_gap() { rows.push(row) }
 
-      // A row that overlaps this one may agree with it or not.
+      // A row that overlaps this one may agree with it, differ from it or be blank.
       if @is_gap() {
         rows.push(FactorRow { ..row, method: "C", factor: @one_of(factors) })
+      }
+
+      if @is_gap() {
+        rows.push(FactorRow { ..row, method: @one_of<Text>(["*", "B", "C"]), factor: none })
       }
     }
   }

@@ -51,20 +51,20 @@ fn leg_for(draft: Draft, row: RunRow) -> Leg {
     row,
     feeder: none,
     wires: wires.sorted_by(wire => wire.size),
-    heat: factors_for(draft.temperature, row.method, row.ambient)[0],
-    grouping: factors_for(draft.grouping, row.method, row.bundled_with)[0],
+    heat: factors_for(draft.temperature, row.method, row.ambient)[0] else panic("it's blank"),
+    grouping: factors_for(draft.grouping, row.method, row.bundled_with)[0] else panic("it's blank"),
   }
 }
 
-fn factors_for(rows: [FactorRow], method: Str, value: Int) -> List<Int> {
+fn factors_for(rows: [FactorRow], method: Str, value: Int) -> List<Int?> {
   rows
     .filter(row => (row.method == method or row.method == "*") and row.low <= value <= row.high)
-    .filter_map(row => row.factor)
+    .map(row => row.factor)
 }
 
-fn gap_among(factors: [Int]) -> Gap? {
-  if factors.is_empty() { return :missing }
-  if factors.min() != factors.max() { :conflicting } else { none }
+fn gap_among(factors: [Int?]) -> Gap? {
+  if factors.is_empty() or factors.any(factor => factor is none) { return :missing }
+  if factors.any(factor => factor != factors[0]) { :conflicting } else { none }
 }
 
 fn lowest_rating(breakers: [BreakerRow], load: Int) -> Int? {

@@ -34,6 +34,10 @@ pub proof fn lines_are_from_the_files(schedule: Schedule, sheets: Sheets, at: Si
     lists_grouping(sheets.grouping.rows<GroupingCells>(), run, factor) == (factor == line.grouping)
   }
 
+  // No row that covers the run leaves its factor blank.
+  claim not lists_heat(sheets.temperature.rows<TemperatureCells>(), run, none)
+  claim not lists_grouping(sheets.grouping.rows<GroupingCells>(), run, none)
+
   spec temperature = schedule.job.tables.temperature
   prove every band in temperature {
     if factors.covers(band, run.method, run.ambient) {
@@ -75,7 +79,7 @@ pub proof fn lines_are_from_the_files(schedule: Schedule, sheets: Sheets, at: Si
   }
 }
 
-spec fn lists_heat(rows: [Row<TemperatureCells>], run: Run, factor: Factor) -> Bool {
+spec fn lists_heat(rows: [Row<TemperatureCells>], run: Run, factor: Factor?) -> Bool {
   any row in rows {
     (row.cells.method == run.method or row.cells.method == "*")
       and row.cells.from_c <= run.ambient <= row.cells.to_c
@@ -83,7 +87,7 @@ spec fn lists_heat(rows: [Row<TemperatureCells>], run: Run, factor: Factor) -> B
   }
 }
 
-spec fn lists_grouping(rows: [Row<GroupingCells>], run: Run, factor: Factor) -> Bool {
+spec fn lists_grouping(rows: [Row<GroupingCells>], run: Run, factor: Factor?) -> Bool {
   any row in rows {
     (row.cells.method == run.method or row.cells.method == "*")
       and row.cells.from_bundled <= run.bundled_with <= row.cells.to_bundled
