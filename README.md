@@ -54,6 +54,8 @@ Numbers have at most four decimal places. Sizes, currents, lengths and drops go 
 - A row of factors covers its range, including both ends, and `*` as its method means every method.
   A run that no row covers, or that two rows give different factors, is refused. Nothing is
   interpolated.
+- A blank factor is like a dash in a printed table. A run that the row covers is refused for having
+  no factor, whatever other rows give, and even if they conflict.
 - A factor goes up to 2 for temperature, and up to 1 for grouping. Only one below 1 counts as
   derating.
 - Two breakers coordinate only if that very pair is listed.
@@ -91,8 +93,8 @@ the other cells, **including the size and the breaker,** show what was checked i
 - Each run has the figures of its row and the feeder that its row names, and no row is left out.
 - The cables, factors and breakers are exactly those that the rows give.
 - Two breakers count as coordinating exactly if a row has their two names, that way round.
-- A factor's lookup comes up empty only if no row that has a factor covers the run, and reports a
-  conflict only if the table doesn't give the run one factor alone.
+- A factor's lookup comes up empty exactly if no row covers the run, or a blank one does. It reports
+  a conflict only if the table doesn't give the run one factor alone.
 - The limit is exactly the volts given, or that percentage of `--voltage`. It's accepted exactly if
   it has its unit and is in range, and for a percentage, has a voltage.
 - In the schedule's rows, a capacity is at most the true one, by less than 0.01 A, and a drop is at
@@ -101,7 +103,8 @@ the other cells, **including the size and the breaker,** show what was checked i
 **Checked on every run of the program,** by a check that is proved to accept a schedule exactly when
 all of this holds:
 - Every run has a cable that the table lists for its method, and the only two factors that the tables
-  give it. No row of cables.csv for that method has a blank.
+  give it. No row of cables.csv for that method has a blank, and nor has any row of factors that
+  covers the run.
 - Every breaker is rated for at least its load, and at most its cable's capacity after both factors.
 - Every breaker is listed as coordinating with the one above it.
 - The drop from the supply to the end of every run is within the limit.

@@ -7,8 +7,9 @@ import ./units { Factor, Number }
 // What a row has for its method if it applies to all of them.
 const every_method = "*"
 
-// A row's factor applies from `low` to `high`, including both.
-pub data Band<T> { method: Name, low: T, high: T, factor: Factor }
+// A row's factor applies from `low` to `high`, including both. A blank one stands for a printed
+// table's dash: there's no factor in that range, whatever other rows give.
+pub data Band<T> { method: Name, low: T, high: T, factor: Factor? }
 
 pub type Lookup = found(Factor) | missing | conflicting
 
@@ -16,28 +17,42 @@ pub spec fn covers<T: Ordered>(band: Band<T>, method: Str, value: T) -> Bool {
   (band.method == method or band.method == "*") and band.low <= value and value <= band.high
 }
 
-// Says that the table has this factor for the method and the value, and has no other.
+// Says that the table has this factor for the method and the value, and no other, nor a blank.
 pub spec fn gives<T: Ordered>(bands: [Band<T>], method: Str, value: T, factor: Factor) -> Bool {
   (any band in bands { covers(band, method, value) }) and every band in bands {
     if covers(band, method, value) { band.factor == factor }
   }
 }
 
+// Says that no row covers the method and the value, or that one that does is blank.
+spec fn lacks<T: Ordered>(bands: [Band<T>], method: Str, value: T) -> Bool {
+  (not any band in bands { covers(band, method, value) })
+    or any band in bands { covers(band, method, value) and band.factor is none }
+}
+
 pub fn look_up<T: Ordered>(bands: [Band<T>], method: Str, value: T) -> Lookup {
   claim if result is :found(factor) { gives(bands, method, value, factor) }
-  claim (result is :missing) == not any band in bands { covers(band, method, value) }
+  claim (result is :missing) == lacks(bands, method, value)
   claim if result is :conflicting {
     every factor: Factor { not gives(bands, method, value, factor) }
   }
 
-  var found: Factor? = none
+  var found: Factor? = none, has_conflict = false
   for band in bands {
+    // The prover can find this by itself, but takes several times as long.
+    invariant every factor: Factor {
+      if gives(bands, method, value, factor) { not has_conflict and (found else factor) == factor }
+    }
+
     if band.method != method and band.method != every_method { continue }
     if value < band.low or band.high < value { continue }
-    if found is some(earlier) and earlier != band.factor { return :conflicting }
-    found = band.factor
+    factor = band.factor else return :missing
+    if found is some(earlier) and earlier != factor { has_conflict = true }
+    found = factor
   }
 
+  // A conflict waits until here, since a blank in a later row outranks it.
+  if has_conflict { return :conflicting }
   if found is some(factor) { :found(factor) } else { :missing }
 }
 
@@ -47,7 +62,7 @@ pub data GroupingCells { method: Name, from_bundled: Size, to_bundled: Size, fac
 TemperatureCells is csv.Csv
 GroupingCells is csv.Csv
 
-// There's a band exactly where the file has a row with a factor, and it has that row's cells.
+// There's a band exactly where the file has a row, and it has that row's cells.
 pub spec fn has_heat_bands_of(bands: [Band<Number>], rows: [Row<TemperatureCells>]) -> Bool {
   every band: Band<Number> {
     bands.has(band) == any row in rows {
@@ -70,8 +85,6 @@ pub spec fn has_grouping_bands_of(bands: [Band<Int>], rows: [Row<GroupingCells>]
   }
 }
 
-// In both tables a blank factor is a value that the table lacks, which only matters to a run that
-// needs it.
 pub fn read_temperature(file: Sheet) -> List<Band<Number>> {
   claim if succeeds { has_heat_bands_of(result, file.rows<TemperatureCells>()) }
 
@@ -82,8 +95,12 @@ pub fn read_temperature(file: Sheet) -> List<Band<Number>> {
 
     cells = row.cells
     if cells.from_c > cells.to_c { fail file.mistake(row.line, "from_c is above to_c") }
-    factor = cells.factor else continue
-    bands.push(Band { method: cells.method, low: cells.from_c, high: cells.to_c, factor })
+    bands.push(Band {
+      method: cells.method,
+      low: cells.from_c,
+      high: cells.to_c,
+      factor: cells.factor,
+    })
   }
 
   bands
@@ -102,8 +119,7 @@ pub fn read_grouping(file: Sheet) -> List<Band<Int>> {
       fail file.mistake(row.line, "from_bundled is above to_bundled")
     }
 
-    factor = cells.factor else continue
-    if factor > 1 {
+    if cells.factor is some(factor) and factor > 1 {
       fail file.mistake(row.line, "factor: must be at most 1 for bundled cables")
     }
 
@@ -111,7 +127,7 @@ pub fn read_grouping(file: Sheet) -> List<Band<Int>> {
       method: cells.method,
       low: cells.from_bundled,
       high: cells.to_bundled,
-      factor,
+      factor: cells.factor,
     })
   }
 

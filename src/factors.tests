@@ -33,6 +33,14 @@ test "a blank factor is missing" {
   expect look_up<Number>(temperatures("*,0,9,\n"), "B", 1) == :missing
 }
 
+test "a blank outranks rows that agree or conflict, wherever it is among them" {
+  var rows: List<Text> = ["*,0,2,0.8", "B,1,1,{each("0.8", "0.7")}"]
+  rows.insert(each(0..=2), "{each("*", "B")},1,3,")
+  bands = groupings(rows.join("\n"))
+  expect look_up(bands, "B", each(1, 2, 3)) == :missing
+  expect look_up(bands, "B", 0) == :found(0.8)
+}
+
 test "impossible rows are refused" {
   expect temperatures("*,40,30,1\n") fails Mistake { line: 2, message: "from_c is above to_c", .. }
   expect temperatures("*,30,40,{each("87", "0", "-1")}\n") fails Mistake {

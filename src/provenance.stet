@@ -48,14 +48,12 @@ pub proof fn lines_are_from_the_files(schedule: Schedule, sheets: Sheets, at: Si
   }
 
   prove every row in sheets.temperature.rows<TemperatureCells>() {
-    if row.cells.factor is some(factor) {
-      temperature.has(Band {
-        method: row.cells.method,
-        low: row.cells.from_c,
-        high: row.cells.to_c,
-        factor,
-      })
-    }
+    temperature.has(Band {
+      method: row.cells.method,
+      low: row.cells.from_c,
+      high: row.cells.to_c,
+      factor: row.cells.factor,
+    })
   }
 
   spec grouping = schedule.job.tables.grouping
@@ -68,14 +66,12 @@ pub proof fn lines_are_from_the_files(schedule: Schedule, sheets: Sheets, at: Si
   }
 
   prove every row in sheets.grouping.rows<GroupingCells>() {
-    if row.cells.factor is some(factor) {
-      grouping.has(Band<Int> {
-        method: row.cells.method,
-        low: row.cells.from_bundled,
-        high: row.cells.to_bundled,
-        factor,
-      })
-    }
+    grouping.has(Band<Int> {
+      method: row.cells.method,
+      low: row.cells.from_bundled,
+      high: row.cells.to_bundled,
+      factor: row.cells.factor,
+    })
   }
 }
 
