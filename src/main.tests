@@ -174,3 +174,22 @@ test "a blank factor that covers no run changes nothing" with scenarios {
   expected = csv_schedule("loft,supply,2.5,B16,14,16,16.33,2.520,heat\n")
   expect_with_rows([loft], "temperature.csv", "clipped,46,50,\nconduit,51,55,\n", expected)
 }
+
+test "a misspelled method is a mistake, whatever its row gives or covers" with scenarios {
+  row = "Conduit,{each("46,50", "90,99")},{each("0.5", "")}\n"
+  file = each("temperature.csv", "grouping.csv")
+  message = "{file}, line 4: there's no method called Conduit in cables.csv or the runs file"
+  expect_with_rows([loft], file, row + "cliped,1,1,1\n", refusal(2, message))
+}
+
+test "a run is still named if its method has factors but no cables" with scenarios {
+  expect_with_rows(
+    ["pump,supply,10,5,buried,30,0"],
+    "grouping.csv",
+    "buried,1,1,0.75\n",
+    refusal(1, """
+      there is no schedule, because:
+        run pump: cables.csv has no cable for method buried
+      """),
+  )
+}
