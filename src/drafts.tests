@@ -104,6 +104,40 @@ pub fn Draft.tangled(seed: Int) -> Draft {
   draft
 }
 
+// A building whose tables may have slips, anywhere among their rows.
+pub fn Draft.careless(seed: Int) -> Draft {
+  var draft = Draft(seed)
+  var dice = Dice { rng: random.stream(seed, 2), has_fractions: false, has_gaps: false }
+  dice.add_stray_factors(edit draft.temperature)
+  dice.add_stray_factors(edit draft.grouping)
+  if dice.below(2) == 0 { draft.runs[0].method = "c" }
+  if dice.below(2) == 0 {
+    draft.cables.push(CableRow {
+      method: "D",
+      size: one,
+      capacity: dice.one_of<Int?>([none, one]),
+      millivolts: dice.one_of<Int?>([none, one]),
+    })
+  }
+
+  draft
+}
+
+// Only a run can have method c, and only a cable can have method D.
+fn Dice.add_stray_factors(edit self, edit rows: List<FactorRow>) {
+  for _ in 0..@below(3) {
+    low = @one_of([0, 99 * one])
+    row = FactorRow {
+      method: @one_of<Text>(["*", "B", "c", "D", "b", "**"]),
+      low,
+      high: low + 1,
+      factor: @one_of<Int?>([none, one]),
+    }
+
+    rows.insert(@below(rows.size + 1), row)
+  }
+}
+
 // In half of the tables a larger size is always better, and in half it needn't be.
 fn Dice.cables(edit self) -> List<CableRow> {
   is_regular = @below(2) == 0

@@ -37,6 +37,10 @@ table Exit    | code: u8 {
 }
 
 fn read_job(options: Options, max_drop: Femtovolts) -> Job {
+  claim if succeeds {
+    tables.has_only_known_methods(result.tables, result.wiring.runs)
+  }
+
   runs = wiring.read(Sheet { name: options.runs.text(), text: io.read_text(options.runs.path()) })
   folder = options.tables.path()
   sheets = Sheets {

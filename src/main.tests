@@ -58,12 +58,14 @@ test "names the runs and prints no schedule if a value is missing" with scenario
 }
 
 test "the command says what the model does" (seed: Int) with scenarios {
-  draft = each(Draft(seed), Draft.tangled(seed))
+  draft = each(Draft(seed), Draft.tangled(seed), Draft.careless(seed))
   voltage = if draft.voltage is none { "" } else { " --voltage {written(draft.voltage)}" }
   problems = model.problems_in(draft).map(problem => "  {problem.message()}\n")
   with_files(draft.runs_file(), draft.table_rows(), () => {
     outcome = run_command("{command} {draft.limit_option()}{voltage} --csv")
-    if problems.is_empty() {
+    if model.mistake_in(draft) is some(mistake) {
+      expect outcome == refusal(2, "{mistake.file}, line {mistake.line}: {mistake.message}")
+    } else if problems.is_empty() {
       expect outcome.exit_code == 0
       model.check_printed(draft, outcome.stdout)
     } else {

@@ -8,6 +8,7 @@ import ./drafts { BreakerRow, Draft, FactorRow, RunRow, one, written }
 import ./problems { Cause, Gap, Problem }
 import ./report
 import ./schedule { Job }
+import ./sheet { Mistake }
 import ./sizing
 import ./tables { Blank, Cable }
 import ./units { Number }
@@ -69,6 +70,19 @@ fn gap_among(factors: [Int?]) -> Gap? {
 
 fn lowest_rating(breakers: [BreakerRow], load: Int) -> Int? {
   breakers.map(breaker => breaker.rating).filter(rating => rating >= load).min()
+}
+
+// The first slip in the tables. A file's first row is on line 2.
+pub fn mistake_in(draft: Draft) -> Mistake? {
+  unknown_method(draft, "temperature.csv", draft.temperature)
+    else unknown_method(draft, "grouping.csv", draft.grouping)
+}
+
+fn unknown_method(draft: Draft, file: Str, rows: [FactorRow]) -> Mistake? {
+  named = draft.cables.map(cable => cable.method) + draft.runs.map(run => run.method)
+  at = try rows.find_where(row => row.method != "*" and not named.has(row.method))
+  message = "there's no method called {rows[at].method} in cables.csv or the runs file"
+  Mistake { file, line: at + 2, message }
 }
 
 // The first round of problems: all that a run lacks on its own.
@@ -378,9 +392,14 @@ pub fn problems_in(draft: Draft) -> List<Problem> {
   if uncoordinated.is_empty() { world.drop_problems() } else { uncoordinated }
 }
 
-// Returns what the program says: the schedule as CSV, or else the problems.
+// Returns what the program says: the schedule as CSV, or else the mistake or the problems.
 fn check_world(draft: Draft) -> Text {
-  job = draft.job()
+  job = draft.job() catch Mistake(mistake) {
+    expect mistake_in(draft) == mistake
+    return "{mistake.file}: {mistake.message}"
+  }
+
+  expect mistake_in(draft) is none
   sized = sizing.size(job) catch e {
     expect not e.problems.is_empty() and e.problems == problems_in(draft)
     return e.problems.map(problem => problem.message()).join("\n")
@@ -447,6 +466,13 @@ test "agrees with trying everything, in worlds with and without a schedule" {
     "need different breakers",
   ] {
     expect answers.count(answer => answer.contains(words)) >= 5
+  }
+}
+
+test "refuses the first slip in the tables, and accepts tables that have none" {
+  answers = List.filled_by(1000, seed => check_world(Draft.careless(seed)))
+  for words in ["run,", "temperature.csv: there's no method", "grouping.csv: there's no method"] {
+    expect answers.count(answer => answer.starts_with(words)) >= 20
   }
 }
 

@@ -3,6 +3,7 @@ import csv
 import ./factors { Band }
 import ./sheet { Name, Row, Sheet }
 import ./units { Number, Positive }
+import ./wiring { Run }
 
 // One conductor size, as installed by one method.
 pub data Cable { size: Positive, capacity: Positive, mv_per_amp_metre: Positive }
@@ -112,6 +113,19 @@ pub spec fn has_pairs_of(breakers: [Breaker], rows: [Row<PairCells>]) -> Bool {
         == lists_pair(rows, breakers[above].name, breakers[below].name)
     }
   }
+}
+
+// No row of factors is for a method that neither a row of cables nor a run has.
+pub spec fn has_only_known_methods(tables: Tables, runs: [Run]) -> Bool {
+  (every band in tables.temperature { is_known(tables, runs, band.method) })
+    and every band in tables.grouping { is_known(tables, runs, band.method) }
+}
+
+spec fn is_known(tables: Tables, runs: [Run], method: Str) -> Bool {
+  method == "*"
+    or (tables.cables.get(method) is some(sizes) and not sizes.is_empty())
+    or tables.blanks.has(method)
+    or any run in runs { run.method == method }
 }
 
 pub fn read(sheets: Sheets) -> Tables {
