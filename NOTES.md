@@ -4,8 +4,6 @@
 - **Should a pair be refused if its downstream breaker is rated higher?** We take the table at its
   word. So with the two headings of coordination.csv swapped, the example's tables put a 5 A lamp on
   a 63 A breaker below a 32 A main, with no warning. It could be refused, or warned of.
-- **Should a row of factors be refused if its method is misspelled?** We pass it over, so the run
-  gets the `*` factor, with no warning.
 
 ## Rules that must always hold
 1. No breaker is rated below the load of its run.
@@ -18,6 +16,7 @@
 7. The deciding constraint is true: it's what the next smaller cable would break.
 8. A refusal names the runs at fault and no others, and its reasons and figures are true.
 9. A run never gets a factor where a row that covers it leaves the factor blank.
+10. A row of factors is never ignored because its method is unknown.
 
 ## Other rules
 - Names of runs, breakers and methods are matched exactly, including case. Column names aren't.

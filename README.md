@@ -56,6 +56,8 @@ Numbers have at most four decimal places. Sizes, currents, lengths and drops go 
   interpolated.
 - A blank factor is like a dash in a printed table. A run that the row covers is refused for having
   no factor, whatever other rows give, and even if they conflict.
+- A row of factors is a mistake if its method isn't `*`, and is in neither cables.csv nor the runs
+  file. A row of cables.csv names its method even if it has a blank cell.
 - A factor goes up to 2 for temperature, and up to 1 for grouping. Only one below 1 counts as
   derating.
 - Two breakers coordinate only if that very pair is listed.
@@ -92,6 +94,7 @@ the other cells, **including the size and the breaker,** show what was checked i
 **Proved,** for any files that are accepted:
 - Each run has the figures of its row and the feeder that its row names, and no row is left out.
 - The cables, factors and breakers are exactly those that the rows give.
+- Every row of factors is for `*`, or for a method that cables.csv or a run has.
 - Two breakers count as coordinating exactly if a row has their two names, that way round.
 - A factor's lookup comes up empty exactly if no row covers the run, or a blank one does. It reports
   a conflict only if the table doesn't give the run one factor alone.
@@ -121,6 +124,7 @@ and just under it.
 - Each breaker is the lowest that will do under those above it, and the cables use the least copper.
 - Every cell of the CSV is right, including "Decided by" and the note on a raised breaker.
 - A refusal names exactly the runs at fault, with the right reasons and figures.
+- Tables are refused for an unknown method only if they have one, and at the first such line.
 
 **Only tested, on generated files:** that extra columns change nothing, and that "Decided by" blames
 the load or the breaker rating only if the smaller cable is refused without derating too.

@@ -272,9 +272,10 @@ pub fn Draft.limit_option(self) -> Text {
 // Reads the files with the program's own code.
 pub fn Draft.job(self) -> Job {
   voltage = @voltage.map(volts => Positive(Number.units(volts)))
+  building = wiring.read(@runs_file())
   Job {
-    wiring: wiring.read(@runs_file()),
-    tables: @table_rows().read(),
+    wiring: building,
+    tables: @table_rows().read(building.runs),
     max_drop: limit.read(@limit_option(), voltage),
   }
 }

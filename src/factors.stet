@@ -85,8 +85,20 @@ pub spec fn has_grouping_bands_of(bands: [Band<Int>], rows: [Row<GroupingCells>]
   }
 }
 
-pub fn read_temperature(file: Sheet) -> List<Band<Number>> {
+pub spec fn are_for<T: Ordered>(bands: [Band<T>], methods: Set<Text>) -> Bool {
+  every band in bands { band.method == "*" or methods.has(band.method) }
+}
+
+// A row for a method that nothing else names could never apply, so it's taken to be misspelled.
+fn check_method(file: Sheet, line: Int, method: Str, methods: Set<Text>) {
+  if method != every_method and not methods.has(method) {
+    fail file.mistake(line, "there's no method called {method} in cables.csv or the runs file")
+  }
+}
+
+pub fn read_temperature(file: Sheet, methods: Set<Text>) -> List<Band<Number>> {
   claim if succeeds { has_heat_bands_of(result, file.rows<TemperatureCells>()) }
+  claim if succeeds { are_for(result, methods) }
 
   rows = file.rows<TemperatureCells>()
   var bands = List<Band<Number>>()
@@ -95,6 +107,7 @@ pub fn read_temperature(file: Sheet) -> List<Band<Number>> {
 
     cells = row.cells
     if cells.from_c > cells.to_c { fail file.mistake(row.line, "from_c is above to_c") }
+    check_method(file, row.line, cells.method, methods)
     bands.push(Band {
       method: cells.method,
       low: cells.from_c,
@@ -106,8 +119,9 @@ pub fn read_temperature(file: Sheet) -> List<Band<Number>> {
   bands
 }
 
-pub fn read_grouping(file: Sheet) -> List<Band<Int>> {
+pub fn read_grouping(file: Sheet, methods: Set<Text>) -> List<Band<Int>> {
   claim if succeeds { has_grouping_bands_of(result, file.rows<GroupingCells>()) }
+  claim if succeeds { are_for(result, methods) }
 
   rows = file.rows<GroupingCells>()
   var bands = List<Band<Int>>()
@@ -123,6 +137,7 @@ pub fn read_grouping(file: Sheet) -> List<Band<Int>> {
       fail file.mistake(row.line, "factor: must be at most 1 for bundled cables")
     }
 
+    check_method(file, row.line, cells.method, methods)
     bands.push(Band {
       method: cells.method,
       low: cells.from_bundled,

@@ -1,11 +1,16 @@
 import ./sheet { Mistake }
 
+const methods = Set<Text>.of(["B", "C"])
+
 fn temperatures(rows: Str) -> List<Band<Number>> {
-  read_temperature(Sheet { name: "t.csv", text: "method,from_c,to_c,factor\n{rows}" })
+  read_temperature(Sheet { name: "t.csv", text: "method,from_c,to_c,factor\n{rows}" }, methods)
 }
 
 fn groupings(rows: Str) -> List<Band<Int>> {
-  read_grouping(Sheet { name: "g.csv", text: "method,from_bundled,to_bundled,factor\n{rows}" })
+  read_grouping(
+    Sheet { name: "g.csv", text: "method,from_bundled,to_bundled,factor\n{rows}" },
+    methods,
+  )
 }
 
 test "a row covers both of its ends, and nothing beyond them" {

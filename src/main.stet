@@ -41,7 +41,8 @@ fn read_job(options: Options, max_drop: Femtovolts) -> Job {
     tables.has_only_known_methods(result.tables, result.wiring.runs)
   }
 
-  runs = wiring.read(Sheet { name: options.runs.text(), text: io.read_text(options.runs.path()) })
+  building =
+    wiring.read(Sheet { name: options.runs.text(), text: io.read_text(options.runs.path()) })
   folder = options.tables.path()
   sheets = Sheets {
     cables: read_table(folder, "cables.csv"),
@@ -51,7 +52,7 @@ fn read_job(options: Options, max_drop: Femtovolts) -> Job {
     coordination: read_table(folder, "coordination.csv"),
   }
 
-  Job { wiring: runs, tables: tables.read(sheets), max_drop }
+  Job { wiring: building, tables: tables.read(sheets, building.runs), max_drop }
 }
 
 fn read_table(folder: Path, name: Str) -> Sheet {

@@ -5,7 +5,7 @@ import ./breakers
 import ./cables
 import ./candidates
 import ./drafts { BreakerRow, Draft, FactorRow, RunRow, one, written }
-import ./problems { Cause, Gap, Problem }
+import ./problems { Cause, Gap, Problem, Unsolvable }
 import ./report
 import ./schedule { Job }
 import ./sheet { Mistake }
@@ -482,12 +482,12 @@ fn fits_underated(draft: Draft, run: RunRow, size: Int) -> Bool {
   var eased = Draft {
     ..draft,
     runs: [RunRow { ..run, fed_from: "supply", length: 0 }],
-    cables: draft.cables.filter(cable => cable.size == size),
+    cables: draft.cables.filter(cable => cable.method != run.method or cable.size == size),
   }
 
   for edit row in eased.temperature { row.factor = row.factor.map(factor => max(factor, one)) }
   for edit row in eased.grouping { row.factor = row.factor.map(factor => max(factor, one)) }
-  _ = sizing.size(eased.job()) catch _ { return false }
+  _ = sizing.size(eased.job()) catch Unsolvable(_) { return false }
   true
 }
 

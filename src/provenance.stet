@@ -8,7 +8,8 @@ import ./units { Factor }
 import ./wiring { Run }
 
 pub proof fn lines_are_from_the_files(schedule: Schedule, sheets: Sheets, at: Size) {
-  require tables.read(sheets) returns as_read and identical(as_read, schedule.job.tables)
+  require tables.read(sheets, schedule.job.wiring.runs) returns as_read
+    and identical(as_read, schedule.job.tables)
   require at < schedule.lines.size
 
   spec run = schedule.job.wiring.runs[at]

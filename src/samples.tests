@@ -3,7 +3,7 @@ import ./schedule { Job }
 import ./sheet { Sheet }
 import ./tables { Sheets, Tables }
 import ./units { Amount }
-import ./wiring
+import ./wiring { Run }
 
 pub data TableRows {
   cables: Text = "C,1.5,18,30\nC,2.5,27,18\nC,4,36,11\nC,6,46,7\nC,10,63,4\nC,16,85,2.5\n",
@@ -23,7 +23,7 @@ pub fn TableRows.sheets(self) -> Sheets {
   }
 }
 
-pub fn TableRows.read(self) -> Tables { tables.read(@sheets()) }
+pub fn TableRows.read(self, runs: [Run] = []) -> Tables { tables.read(@sheets(), runs) }
 
 // Each run is "run,fed_from,length_m,load_a,method,ambient_c,bundled_with".
 pub fn runs_sheet(runs: [Str]) -> Sheet {
@@ -31,11 +31,8 @@ pub fn runs_sheet(runs: [Str]) -> Sheet {
 }
 
 pub fn job(runs: [Str], volts: Amount = 100, rows: TableRows = TableRows {}) -> Job {
-  Job {
-    wiring: wiring.read(runs_sheet(runs)),
-    tables: rows.read(),
-    max_drop: units.femtovolts(volts),
-  }
+  building = wiring.read(runs_sheet(runs))
+  Job { wiring: building, tables: rows.read(building.runs), max_drop: units.femtovolts(volts) }
 }
 
 fn sheet(name: Str, header: Str, rows: Str) -> Sheet { Sheet { name, text: "{header}\n{rows}" } }

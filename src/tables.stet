@@ -128,7 +128,7 @@ spec fn is_known(tables: Tables, runs: [Run], method: Str) -> Bool {
     or any run in runs { run.method == method }
 }
 
-pub fn read(sheets: Sheets) -> Tables {
+pub fn read(sheets: Sheets, runs: [Run]) -> Tables {
   claim if succeeds {
     has_cables_of(result.cables, sheets.cables.rows<CableCells>())
       and has_blanks_of(result.blanks, sheets.cables.rows<CableCells>())
@@ -151,9 +151,12 @@ pub fn read(sheets: Sheets) -> Tables {
       and has_pairs_of(result.breakers, sheets.coordination.rows<PairCells>())
   }
 
+  claim if succeeds { has_only_known_methods(result, runs) }
+
   (cables, blanks) = read_cables(sheets.cables)
-  temperature = factors.read_temperature(sheets.temperature)
-  grouping = factors.read_grouping(sheets.grouping)
+  methods = Set.of(cables.keys() + blanks.keys() + runs.map(run => copy run.method))
+  temperature = factors.read_temperature(sheets.temperature, methods)
+  grouping = factors.read_grouping(sheets.grouping, methods)
   var breakers = read_breakers(sheets.breakers)
   add_pairs(edit breakers, sheets.coordination)
   Tables { cables, blanks, temperature, grouping, breakers }
@@ -162,6 +165,9 @@ pub fn read(sheets: Sheets) -> Tables {
 fn read_cables(file: Sheet) -> (Map<Text, List<Cable>>, Map<Text, Blank>) {
   claim if succeeds { has_cables_of(result.0, file.rows<CableCells>()) }
   claim if succeeds { has_blanks_of(result.1, file.rows<CableCells>()) }
+  claim if succeeds {
+    every _, sizes in result.0 { not sizes.is_empty() }
+  }
 
   rows = file.rows<CableCells>()
   var cables = Map<Text, List<Cable>>(), blanks = Map<Text, Blank>()
