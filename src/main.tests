@@ -195,3 +195,40 @@ test "a run is still named if its method has factors but no cables" with scenari
       """),
   )
 }
+
+test "coordination.csv is refused if its headings are swapped" with scenarios {
+  runs = runs_sheet(["main,supply,10,30,conduit,30,0", "lamp,main,10,5,conduit,30,0"])
+  with_files(runs, sound_tables, () => {
+    write_file("t/coordination.csv", "downstream,upstream\n{sound_tables.coordination}")
+    expect run_command("{command} 9.2V --csv") == refusal(
+      2,
+      "coordination.csv, line 2: downstream breaker B32 (32 A) is rated higher than "
+        + "upstream breaker B6 (6 A)",
+    )
+  })
+}
+
+test "an upside-down pair is a mistake even if no run would use it" with scenarios {
+  runs: List<Str> = ["main,supply,10,30,conduit,30,0", "lamp,main,10,5,conduit,30,0"]
+  expect_with_rows(
+    runs,
+    "coordination.csv",
+    "B6,B16\nB16,B32\n",
+    refusal(
+      2,
+      "coordination.csv, line 4: downstream breaker B16 (16 A) is rated higher than "
+        + "upstream breaker B6 (6 A)",
+    ),
+  )
+}
+
+test "a pair may have equal ratings, or the same breaker twice" with scenarios {
+  runs = runs_sheet(["main,supply,10,30,conduit,30,0", "oven,main,10,28,conduit,30,0"])
+  with_files(runs, TableRows { ..sound_tables, coordination: "S32,B32\nB6,B6\n" }, () => {
+    expect run_command("{command} 9.2V --csv") == csv_schedule("""
+      main,supply,6,S32,30,32,38.00,2.190,breaker rating
+      oven,main,6,B32,28,32,38.00,4.234,breaker rating
+
+      """)
+  })
+}
