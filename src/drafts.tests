@@ -89,9 +89,9 @@ pub fn Draft.tangled(seed: Int) -> Draft {
     cable = CableRow { ..cable, capacity: amps, millivolts: amps }
   }
 
-  draft.pairs = draft.breakers.map(upstream => (upstream.name, dice.one_of(draft.breakers).name))
+  draft.pairs = draft.breakers.map(breaker => upright_pair(breaker, dice.one_of(draft.breakers)))
   for at in 0..dice.below(3) {
-    draft.pairs.push((draft.breakers[at].name, dice.one_of(draft.breakers).name))
+    draft.pairs.push(upright_pair(draft.breakers[at], dice.one_of(draft.breakers)))
   }
 
   for edit row in draft.temperature { row.factor = one }
@@ -104,12 +104,20 @@ pub fn Draft.tangled(seed: Int) -> Draft {
   draft
 }
 
+fn upright_pair(first: BreakerRow, second: BreakerRow) -> (Text, Text) {
+  if first.rating < second.rating { (second.name, first.name) } else { (first.name, second.name) }
+}
+
 // A building whose tables may have slips, anywhere among their rows.
 pub fn Draft.careless(seed: Int) -> Draft {
   var draft = Draft(seed)
   var dice = Dice { rng: random.stream(seed, 2), has_fractions: false, has_gaps: false }
   dice.add_stray_factors(edit draft.temperature)
   dice.add_stray_factors(edit draft.grouping)
+  for edit pair in draft.pairs {
+    if dice.below(5) == 0 { pair = (pair.1, pair.0) }
+  }
+
   if dice.below(2) == 0 { draft.runs[0].method = "c" }
   if dice.below(2) == 0 {
     draft.cables.push(CableRow {
@@ -208,6 +216,7 @@ fn Dice.pairs(edit self, breakers: [BreakerRow]) -> List<(Text, Text)> {
   var pairs = List<(Text, Text)>()
   for upstream in breakers {
     for downstream in breakers {
+      if downstream.rating > upstream.rating { continue }
       if @below(5) < 3 { pairs.push((upstream.name, downstream.name)) }
     }
   }

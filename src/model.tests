@@ -76,6 +76,7 @@ fn lowest_rating(breakers: [BreakerRow], load: Int) -> Int? {
 pub fn mistake_in(draft: Draft) -> Mistake? {
   unknown_method(draft, "temperature.csv", draft.temperature)
     else unknown_method(draft, "grouping.csv", draft.grouping)
+    else upside_down_pair(draft)
 }
 
 fn unknown_method(draft: Draft, file: Str, rows: [FactorRow]) -> Mistake? {
@@ -83,6 +84,15 @@ fn unknown_method(draft: Draft, file: Str, rows: [FactorRow]) -> Mistake? {
   at = try rows.find_where(row => row.method != "*" and not named.has(row.method))
   message = "there's no method called {rows[at].method} in cables.csv or the runs file"
   Mistake { file, line: at + 2, message }
+}
+
+fn upside_down_pair(draft: Draft) -> Mistake? {
+  ratings = Map.of(draft.breakers, breaker => (breaker.name, breaker.rating))
+  at = try draft.pairs.find_where(pair => ratings[pair.0] < ratings[pair.1])
+  (above, below) = draft.pairs[at]
+  message = "downstream breaker {below} ({written(ratings[below])} A) is rated higher than "
+    + "upstream breaker {above} ({written(ratings[above])} A)"
+  Mistake { file: "coordination.csv", line: at + 2, message }
 }
 
 // The first round of problems: all that a run lacks on its own.
@@ -471,7 +481,12 @@ test "agrees with trying everything, in worlds with and without a schedule" {
 
 test "refuses the first slip in the tables, and accepts tables that have none" {
   answers = List.filled_by(1000, seed => check_world(Draft.careless(seed)))
-  for words in ["run,", "temperature.csv: there's no method", "grouping.csv: there's no method"] {
+  for words in [
+    "run,",
+    "temperature.csv: there's no method",
+    "grouping.csv: there's no method",
+    "coordination.csv: downstream breaker",
+  ] {
     expect answers.count(answer => answer.starts_with(words)) >= 20
   }
 }

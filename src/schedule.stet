@@ -79,6 +79,16 @@ pub proof fn no_cable_overheats(schedule: Schedule, at: Size, heat: Factor, grou
   }
 }
 
+// A breaker that's rated higher than the one above it wouldn't trip first.
+pub proof fn no_breaker_exceeds_the_one_above(schedule: Schedule, at: Size) {
+  require at < schedule.lines.size
+
+  spec breakers = schedule.job.tables.breakers
+  claim if schedule.job.wiring.runs[at].feeder is some(feeder) {
+    breakers[schedule.lines[at].breaker].rating <= breakers[schedule.lines[feeder].breaker].rating
+  }
+}
+
 // Returns none if any line breaks a rule.
 pub fn certify(job: Job, lines: [Line]) -> Schedule? {
   claim (result is not none)

@@ -17,12 +17,22 @@ pub data Breaker {
   downstream: Set<Size>,  // The positions of the breakers that coordinate below this one.
 }
 
-pub data Tables {
-  cables: Map<Text, List<Cable>>,  // By method, smallest first.
-  blanks: Map<Text, Blank>,        // By method, the first one only.
-  temperature: List<Band<Number>>,
-  grouping: List<Band<Int>>,
-  breakers: List<Breaker>,  // Lowest rating first, and then in the file's order.
+pub type Tables {
+  pub readonly cables: Map<Text, List<Cable>>,  // By method, smallest first.
+  pub readonly blanks: Map<Text, Blank>,        // By method, the first one only.
+  pub readonly temperature: List<Band<Number>>,
+  pub readonly grouping: List<Band<Int>>,
+  pub readonly breakers: List<Breaker>,  // Lowest rating first, and then in the file's order.
+}
+  claim has_upright_pairs(@breakers)
+
+// No breaker coordinates above one that's rated higher.
+spec fn has_upright_pairs(breakers: [Breaker]) -> Bool {
+  every above in 0..breakers.size {
+    every below in 0..breakers.size {
+      if breakers[above].downstream.has(below) { breakers[below].rating <= breakers[above].rating }
+    }
+  }
 }
 
 pub data Sheets {
