@@ -1,10 +1,5 @@
 # Notes
 
-## Open questions about the spec
-- **Should a pair be refused if its downstream breaker is rated higher?** We take the table at its
-  word. So with the two headings of coordination.csv swapped, the example's tables put a 5 A lamp on
-  a 63 A breaker below a 32 A main, with no warning. It could be refused, or warned of.
-
 ## Rules that must always hold
 1. No breaker is rated below the load of its run.
 2. No breaker is rated above what its cable can carry after both heat and bundling.
@@ -17,6 +12,7 @@
 8. A refusal names the runs at fault and no others, and its reasons and figures are true.
 9. A run never gets a factor where a row that covers it leaves the factor blank.
 10. A row of factors is never ignored because its method is unknown.
+11. No schedule has a breaker rated higher than the one above it.
 
 ## Other rules
 - Names of runs, breakers and methods are matched exactly, including case. Column names aren't.

@@ -60,7 +60,9 @@ Numbers have at most four decimal places. Sizes, currents, lengths and drops go 
   file. A row of cables.csv names its method even if it has a blank cell.
 - A factor goes up to 2 for temperature, and up to 1 for grouping. Only one below 1 counts as
   derating.
-- Two breakers coordinate only if that very pair is listed.
+- Two breakers coordinate only if that very pair is listed. A pair whose downstream breaker is rated
+  higher is a mistake, even if no run would use it. Equal ratings are allowed, and so is a breaker
+  paired with itself.
 - A table may not be a link to a file outside its folder. That's one cause of "access is denied".
   The folder itself may be a link.
 
@@ -96,6 +98,8 @@ the other cells, **including the size and the breaker,** show what was checked i
 - The cables, factors and breakers are exactly those that the rows give.
 - Every row of factors is for `*`, or for a method that cables.csv or a run has.
 - Two breakers count as coordinating exactly if a row has their two names, that way round.
+- No pair has a downstream breaker that's rated higher than its upstream one, so no schedule has a
+  breaker rated higher than the one above it.
 - A factor's lookup comes up empty exactly if no row covers the run, or a blank one does. It reports
   a conflict only if the table doesn't give the run one factor alone.
 - The limit is exactly the volts given, or that percentage of `--voltage`. It's accepted exactly if
@@ -124,7 +128,8 @@ and just under it.
 - Each breaker is the lowest that will do under those above it, and the cables use the least copper.
 - Every cell of the CSV is right, including "Decided by" and the note on a raised breaker.
 - A refusal names exactly the runs at fault, with the right reasons and figures.
-- Tables are refused for an unknown method only if they have one, and at the first such line.
+- Tables are refused for an unknown method or an upside-down pair only if they have one, and at the
+  first such line.
 
 **Only tested, on generated files:** that extra columns change nothing, and that "Decided by" blames
 the load or the breaker rating only if the smaller cable is refused without derating too.

@@ -85,11 +85,15 @@ pub fn Draft.tangled(seed: Int) -> Draft {
   var draft = Draft(seed)
   var dice = Dice { rng: random.stream(seed, 1), has_fractions: false, has_gaps: false }
   for edit cable in draft.cables {
-    amps = dice.quantity(2, if cable.method == "B" { 10 } else { 16 })
+    amps = dice.quantity(2, if cable.method == "B" { 7 } else { 16 })
     cable = CableRow { ..cable, capacity: amps, millivolts: amps }
   }
 
-  draft.pairs = draft.breakers.map(breaker => upright_pair(breaker, dice.one_of(draft.breakers)))
+  // The two highest breakers take turns down the list, so each is better for some branches.
+  by_rating = draft.breakers.sorted_by(breaker => -breaker.rating)
+  first = dice.below(2)
+  draft.pairs =
+    List.filled_by(by_rating.size, at => upright_pair(by_rating[(first + at) % 2], by_rating[at]))
   for at in 0..dice.below(3) {
     draft.pairs.push(upright_pair(draft.breakers[at], dice.one_of(draft.breakers)))
   }
@@ -97,7 +101,8 @@ pub fn Draft.tangled(seed: Int) -> Draft {
   for edit row in draft.temperature { row.factor = one }
   for edit row in draft.grouping { row.factor = one }
   for edit run in draft.runs {
-    if run.name != "r0" and dice.below(2) == 0 { run.fed_from = "r0" }
+    if run.name != "r0" and dice.below(4) > 0 { run.fed_from = "r0" }
+    if run.name == "r0" { run.method = "C" }
     run.load = if run.name == "r0" { one } else { dice.quantity(1, 6) }
   }
 

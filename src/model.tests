@@ -443,11 +443,16 @@ test "agrees with trying everything" (seed: Int) {
 }
 
 test "agrees with trying everything, in worlds with and without a schedule" {
+  set_time_limit(120s)
   var answers = List.filled_by(3000, seed => check_world(Draft(seed)))
   expect 750 < answers.count(answer => answer.starts_with("run,")) < 2250
-  for seed in 0..3000 { answers.push(check_world(Draft.tangled(seed))) }
   for seed in 0..3000 {
-    answers.extend([Draft(seed), Draft.tangled(seed)].filter_map(draft => check_edge(draft)))
+    if check_edge(Draft(seed)) is some(answer) { answers.push(answer) }
+  }
+
+  for seed in 0..6000 {
+    answers.push(check_world(Draft.tangled(seed)))
+    if check_edge(Draft.tangled(seed)) is some(answer) { answers.push(answer) }
   }
 
   // The drafts are varied enough to reach everything that the program can say.

@@ -38,12 +38,12 @@ test "a schedule that breaks any one rule is refused" {
 
 test "a schedule is refused if its method has a blank cell, or its pair is listed the other way" {
   runs: List<Str> = ["feeder,supply,10,30,C,30,0", "lamp,feeder,10,16,C,30,0"]
-  usual = TableRows {}
+  usual = TableRows { breakers: "M40,40\nB40,40\n", coordination: "M40,B40\n" }
   rows = each(
     usual,
-    TableRows { cables: usual.cables + "C,25,,2\n" },
-    TableRows { coordination: "B16,M40\n" },
+    TableRows { ..usual, cables: usual.cables + "C,25,,2\n" },
+    TableRows { ..usual, coordination: "B40,M40\n" },
   )
   job = samples.job(runs, rows: rows)
-  expect (certify(job, [line(job, 6, "M40"), line(job, 2.5, "B16")]) is not none) == (rows == usual)
+  expect (certify(job, [line(job, 6, "M40"), line(job, 6, "B40")]) is not none) == (rows == usual)
 }

@@ -254,6 +254,7 @@ fn add_pairs(edit breakers: List<Breaker>, file: Sheet) {
   proved require has_distinct_names(breakers)
   claim differ_only_in_pairs(breakers, old breakers)
   claim if succeeds { has_pairs_of(breakers, file.rows<PairCells>()) }
+  claim if succeeds { has_upright_pairs(breakers) }
 
   var positions = Map<Text, Size>()
   for at, breaker in breakers {
@@ -272,9 +273,19 @@ fn add_pairs(edit breakers: List<Breaker>, file: Sheet) {
       else fail file.mistake(row.line, "there's no breaker called {row.cells.upstream}")
     downstream = positions.get(row.cells.downstream)
       else fail file.mistake(row.line, "there's no breaker called {row.cells.downstream}")
+    if breakers[downstream].rating > breakers[upstream].rating {
+      fail file.mistake(
+        row.line,
+        "downstream breaker {breakers[downstream].label()} is rated higher than "
+          + "upstream breaker {breakers[upstream].label()}",
+      )
+    }
+
     breakers[upstream].downstream.add(downstream)
   }
 }
+
+fn Breaker.label(self) -> Text { "{@name} ({units.number_text(@rating)} A)" }
 
 spec fn differ_only_in_pairs(these: [Breaker], those: [Breaker]) -> Bool {
   these.size == those.size and every at in 0..these.size {
