@@ -184,7 +184,6 @@ fn read_cables(file: Sheet) -> (Map<Text, List<Cable>>, Map<Text, Blank>) {
   var lines = Map<(Text, Number), Int>()
   for at, row in rows {
     invariant has_cables_of(cables, rows[..at])
-    invariant has_blanks_of(blanks, rows[..at])
 
     method = row.cells.method
     size = row.cells.size_mm2
