@@ -22,6 +22,8 @@
 - The schedule lists each run before all that it feeds, with branches in the file's order.
 - A blank capacity or drop in cables.csv stops every run of that method, since the right size might
   be that one. To say that a size isn't available, leave its row out.
+- cables.csv may have methods that no run uses. So a row there whose method is misspelled isn't a
+  mistake, and its size just isn't offered to the method that was meant.
 - Between breakers of the same rating, the first in breakers.csv that works is chosen.
 - A feeder takes the lowest breaker that works, even if that puts a 5 A branch on 32 A where another
   would allow 6 A.
