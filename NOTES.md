@@ -7,12 +7,14 @@
 4. The voltage drop from the supply to any outlet is within my limit.
 5. Nothing is guessed. Every figure comes from my tables, and if one is missing or nothing fits, the
    run is named and I get no schedule.
-6. I'm only told that nothing fits if no choice of cables and breakers would do.
-7. The deciding constraint is true: it's what the next smaller cable would break.
+6. I'm only told that nothing fits if no allowed choice of cables and breakers would do.
+7. The deciding constraint is true: it's my fixed size, or what the next smaller cable would break.
 8. A refusal names the runs at fault and no others, and its reasons and figures are true.
 9. A run never gets a factor where a row that covers it leaves the factor blank.
 10. A row of factors is never ignored because its method is unknown.
 11. No schedule has a breaker rated higher than the one above it.
+12. No schedule gives a run a size or a breaker that its row rules out.
+13. What I specify excuses no run from any rule on load, capacity, coordination or voltage drop.
 
 ## Other rules
 - Names of runs, breakers and methods are matched exactly, including case. Column names aren't.
@@ -20,8 +22,18 @@
   To coordinate with a main breaker, give it a run of length 0.
 - A length or a load may be 0.
 - The schedule lists each run before all that it feeds, with branches in the file's order.
-- A blank capacity or drop in cables.csv stops every run of that method, since the right size might
-  be that one. To say that a size isn't available, leave its row out.
+- A blank capacity or drop in cables.csv stops every run of that method that allows its size, since
+  the right size might be that one. The first such row is given. To say that a size isn't available,
+  leave its row out.
+- A row of cables.csv with a blank cell is still a size in the table. So a run that allows only that
+  size is refused for the blank, and one whose minimum is just above it gets "minimum size".
+- If no size is allowed, the refusal gives `fixed_size_mm2` if it's filled, and otherwise whichever of
+  the minimum and the maximum are.
+- A name in `allowed_breakers` that holds a control character is a mistake, as any other name is.
+- Each listed breaker that breakers.csv lacks gets one line, in order of name. That run is also told
+  that no breaker is rated for its load only if that's true of the whole table.
+- A refusal for capacity says "no allowed cable" if that run has any of the three sizes filled.
+- What a run's restriction costs in drop goes by its sizes alone, whatever they carry.
 - cables.csv may have methods that no run uses. So a row there whose method is misspelled isn't a
   mistake, and its size just isn't offered to the method that was meant.
 - Between breakers of the same rating, the first in breakers.csv that works is chosen.
@@ -29,8 +41,8 @@
   would allow 6 A.
 - A larger size needn't have more capacity or less drop. The table is taken at its word.
 - A column that's read may only appear once. Extra columns may share a name.
-- "Breaker raised to coordinate" is noted if the breaker is rated above the lowest that covers the
-  load, unless the constraint is already "coordination".
+- "Breaker raised to coordinate" is noted if the breaker is rated above the lowest allowed one that
+  covers the load, unless the constraint is already "coordination".
 - Since drops are rounded up, one may print just above a limit that has more than three decimals.
 - "Voltage drop to" names the outlet with the most drop at or below the run, and the first in a tie.
 - A feeder with less load than one of its branches gets a warning, and is still sized as given.
@@ -40,6 +52,6 @@
 - For coordination, the feeder is named, with each branch that rules out all of its breakers. The
   breakers that "suit" a branch are those that also coordinate with all below it. A branch that's
   reported itself isn't held against its feeder.
-- For voltage drop, an outlet is named only if it's over the limit whichever breakers are chosen,
-  with the least drop that it can have. If outlets can meet the limit one at a time but not together,
-  the lowest feeder of which that's true is named.
+- For voltage drop, an outlet is named only if it's over the limit whichever allowed breakers are
+  chosen, with the least drop that it can have. If outlets can meet the limit one at a time but not
+  together, the lowest feeder of which that's true is named.
