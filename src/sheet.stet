@@ -8,6 +8,26 @@ fn is_printable(text: Str) -> Bool {
   not text.is_empty() and not text.chars.any(char => char.is_unsafe_to_print())
 }
 
+// A cell that has names with semicolons between them. They're read into order, and each is kept
+// once, so that nothing can depend on how the list was written.
+pub data NameList { names: List<Name> }
+
+pub NameList is Shown {
+  fn text(self) -> Text { @names.join(";") }
+}
+
+pub NameList is FromText {
+  misfit = "can't have a name that's blank or holds a control character"
+
+  fn read(text: Str) -> NameList? {
+    var names = List<Name>()
+    for part in text.split(';') { names.push(try Name.of(part.trim())) }
+    names.sort()
+    names.dedup()
+    NameList { names }
+  }
+}
+
 pub data Sheet { name: Text, text: Text }
 pub data Row<T> { line: Int, cells: T }
 pub data Mistake { file: Text, line: Int, message: Text }
@@ -16,9 +36,10 @@ pub fn Sheet.mistake(self, line: Int, message: Str) -> Mistake {
   Mistake { file: @name, line, message }
 }
 
-// Columns are found by name, in any order and any case, and other columns are ignored.
-pub fn Sheet.rows<T: csv.Csv + Owned>(self) -> List<Row<T>> {
-  decode_rows<T>(self) catch e {
+// Columns are found by name, in any order and any case, and other columns are ignored. An
+// `optional` column may be missing, and its cells then count as blank.
+pub fn Sheet.rows<T: csv.Csv + Owned>(self, optional: [Str] = []) -> List<Row<T>> {
+  decode_rows<T>(self, optional) catch e {
     fail match e {
       csv.ParseError(bad) => @mistake(bad.line, "{bad.kind.message()}")
       csv.RecordError(bad) => @mistake(bad.line, "{bad.column}: {bad.message}")
@@ -27,14 +48,14 @@ pub fn Sheet.rows<T: csv.Csv + Owned>(self) -> List<Row<T>> {
   }
 }
 
-fn decode_rows<T: csv.Csv + Owned>(sheet: Sheet) -> List<Row<T>> {
-  text = with_plain_header(sheet, csv.column_names<T>())
+fn decode_rows<T: csv.Csv + Owned>(sheet: Sheet, optional: [Str]) -> List<Row<T>> {
+  text = with_plain_header(sheet, csv.column_names<T>(), optional)
   var reader = csv.named_reader(text, ',')
   var rows = List<Row<T>>()
   while reader.next() {
     // Spreadsheets write an empty row as a line of commas.
     if reader.row.all(cell => cell.is_blank()) { continue }
-    cells = reader.decode<T>(csv.RecordOptions { trim_cells: true })
+    cells = reader.decode<T>(csv.RecordOptions { allow_missing: optional, trim_cells: true })
     rows.push(Row { line: reader.line, cells })
   }
 
@@ -44,12 +65,12 @@ fn decode_rows<T: csv.Csv + Owned>(sheet: Sheet) -> List<Row<T>> {
 // Spells the headings of `columns` as the record does. The library refuses any heading that's
 // repeated, so each of the others gets its position in front. They keep their line breaks, and so
 // every row keeps its line number.
-fn with_plain_header(sheet: Sheet, columns: [Text]) -> Text {
+fn with_plain_header(sheet: Sheet, columns: [Text], optional: [Str]) -> Text {
   var header = csv.reader(sheet.text, ',')
   _ = header.next()
   names = header.row.map(heading => heading.trim().lower_ascii())
   for column in columns {
-    if not names.has(column) {
+    if not names.has(column) and not optional.has(column) {
       fail sheet.mistake(header.line, "there's no column called {column}")
     }
   }

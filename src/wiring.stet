@@ -1,7 +1,8 @@
 // The building's wiring: a tree of runs from the supply to the outlets.
 import csv
-import ./sheet { Name, Row, Sheet }
-import ./units { Amount, Number, number_text }
+import ./restrictions { Restrictions }
+import ./sheet { Name, NameList, Row, Sheet }
+import ./units { Amount, Number, Positive, number_text }
 
 // What `fed_from` says for a run at the top of the tree.
 pub const supply = "supply"
@@ -14,6 +15,7 @@ pub data Run {
   method: Name,
   ambient: Number,
   bundled_with: Size,
+  restrictions: Restrictions,
 }
 
 pub type Wiring { pub readonly runs: List<Run> }
@@ -30,9 +32,26 @@ pub data RunCells {
   method: Name,
   ambient_c: Number,
   bundled_with: Size,
+  fixed_size_mm2: Positive?,
+  min_size_mm2: Positive?,
+  max_size_mm2: Positive?,
+  allowed_breakers: NameList?,
 }
 
 RunCells is csv.Csv
+
+pub const optional_columns: [Str] = [
+  "fixed_size_mm2", "min_size_mm2", "max_size_mm2", "allowed_breakers",
+]
+
+fn RunCells.restrictions(self) -> Restrictions {
+  Restrictions {
+    fixed_size: @fixed_size_mm2,
+    min_size: @min_size_mm2,
+    max_size: @max_size_mm2,
+    breakers: @allowed_breakers,
+  }
+}
 
 spec fn is_fed_from(runs: [Run], feeder: Size?, name: Str) -> Bool {
   if feeder is some(above) {
@@ -49,6 +68,10 @@ spec fn has_cells(run: Run, cells: RunCells) -> Bool {
     and run.method == cells.method
     and run.ambient == cells.ambient_c
     and run.bundled_with == cells.bundled_with
+    and run.restrictions.fixed_size == cells.fixed_size_mm2
+    and run.restrictions.min_size == cells.min_size_mm2
+    and run.restrictions.max_size == cells.max_size_mm2
+    and run.restrictions.breakers == cells.allowed_breakers
 }
 
 pub spec fn is_run_for(runs: [Run], run: Run, cells: RunCells) -> Bool {
@@ -68,10 +91,17 @@ pub spec fn has_runs_of(runs: [Run], rows: [Row<RunCells>]) -> Bool {
 // The rows may come in any order. In the result, each run is followed by all that it feeds, and
 // the branches of a run keep the file's order.
 pub fn read(file: Sheet) -> Wiring {
-  claim if succeeds { has_runs_of(result.runs, file.rows<RunCells>()) }
+  claim if succeeds {
+    has_runs_of(result.runs, file.rows<RunCells>(optional_columns))
+  }
 
-  rows = file.rows<RunCells>()
+  rows = file.rows<RunCells>(optional_columns)
   if rows.is_empty() { fail file.mistake(1, "there are no runs") }
+  for row in rows {
+    if row.cells.restrictions().contradiction() is some(message) {
+      fail file.mistake(row.line, message)
+    }
+  }
 
   (from_supply, branches) = branch_rows(file, rows)
   var wiring = Wiring { runs: [] }, is_reached = List.filled(rows.size, false)
@@ -174,6 +204,7 @@ fn Wiring.add(edit self, cells: RunCells, feeder: Size?) {
     method: cells.method,
     ambient: cells.ambient_c,
     bundled_with: cells.bundled_with,
+    restrictions: cells.restrictions(),
   })
 }
 

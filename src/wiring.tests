@@ -20,6 +20,7 @@ test "each column goes to its field" {
       method: "B",
       ambient: -5,
       bundled_with: 2,
+      restrictions: Restrictions {},
     },
   ]
 }
@@ -70,4 +71,65 @@ test "every run is kept, with the feeder that it names" (picks: List<Pick>) {
 
 test "a feeder may have less load than its branches together" {
   expect linked(["main,supply", "a,main", "b,main"]).warnings().is_empty()
+}
+
+// Reads one run, which has these columns after the usual ones.
+fn restricted(columns: Str, cells: Str) -> Restrictions {
+  text = "{header.trim()},{columns}\na,supply,1,1,C,30,0,{cells}\n"
+  read(Sheet { name: "runs.csv", text }).runs[0].restrictions
+}
+
+fn mistake_with(columns: Str, cells: Str) -> Text {
+  _ = restricted(columns, cells) catch e { return "{e.line}: {e.message}" }
+  "none"
+}
+
+const size_columns = "fixed_size_mm2,min_size_mm2,max_size_mm2"
+
+test "each optional column goes to its field, and may be missing or blank" {
+  expect restricted("{size_columns},allowed_breakers", "4,2.5,6,B6") == Restrictions {
+    fixed_size: 4,
+    min_size: 2.5,
+    max_size: 6,
+    breakers: NameList { names: ["B6"] },
+  }
+
+  expect restricted("note, Max_Size_MM2", "x, 6") == Restrictions { max_size: 6 }
+  expect restricted("{size_columns},allowed_breakers", each(",,,", " ,\t,\"\", "))
+    == Restrictions {}
+}
+
+test "spaces, order and repeats don't matter in a list of breakers" {
+  cell = each("B 6;b6", "b6;B 6", " b6 ;\tB 6; b6")
+  expect restricted("allowed_breakers", cell).breakers == NameList { names: ["B 6", "b6"] }
+}
+
+test "an empty or unprintable name in a list is a mistake" {
+  expect mistake_with("allowed_breakers", each(";", "B6;", ";B6", "B6; ;B16", "\"B6\nB16\""))
+    == "2: allowed_breakers: can't have a name that's blank or holds a control character"
+}
+
+test "a size has to be a number that cables.csv would accept" {
+  column = each("fixed_size_mm2", "min_size_mm2", "max_size_mm2")
+  for cell in ["0.0001", "1000000"] { expect mistake_with(column, cell) == "none" }
+  for cell in ["0", "-1", "1000000.0001"] {
+    expect mistake_with(column, cell) == "2: {column}: must be above 0, and at most 1,000,000"
+  }
+
+  for cell in ["four", "1.00001"] {
+    expect mistake_with(column, cell)
+      == "2: {column}: must be a number with at most 4 decimal places"
+  }
+}
+
+test "sizes that contradict each other are a mistake, but equal ones aren't" {
+  expect mistake_with(size_columns, ",4.0001,4") == "2: min_size_mm2 is above max_size_mm2"
+  expect mistake_with(size_columns, "4,4.0001,") == "2: fixed_size_mm2 is below min_size_mm2"
+  expect mistake_with(size_columns, "4.0001,,4") == "2: fixed_size_mm2 is above max_size_mm2"
+  expect mistake_with(size_columns, "4,4.0,4.00") == "none"
+}
+
+test "an optional column may only appear once, even if it's blank" {
+  column = each(optional_columns)
+  expect mistake_with("{column},{column.upper_ascii()}", ",") == "1: two columns have the same name"
 }
