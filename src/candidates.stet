@@ -9,7 +9,7 @@ import ./wiring { Run }
 
 pub data Candidates {
   run: read Run,
-  cables: [Cable],  // Smallest first.
+  cables: [Cable],  // Those that the run allows, smallest first.
   heat: Factor,
   grouping: Factor,
   lowest_rating: Positive,  // Of the breakers that are rated for the load.
@@ -54,11 +54,14 @@ pub fn for_each_run(job: Job) -> List<Candidates> {
 
 // Returns none only after adding a cause.
 fn for_run(tables: Tables, run: Run, edit causes: List<Cause>) -> Candidates? {
-  cables = tables.cables_for(run.method)
+  listed = tables.cables_for(run.method)
+  cables = allowed_cables(listed, run)
   if tables.blanks.get(run.method) is some(blank) {
     causes.push(:blank_cell(run.method, blank))
-  } else if cables.is_empty() {
+  } else if listed.is_empty() {
     causes.push(:no_method(run.method))
+  } else if cables.is_empty() {
+    causes.push(:no_allowed_size(run.method, run.restrictions.size_cells()))
   }
 
   heat = factors.look_up(tables.temperature, run.method, run.ambient)
@@ -90,6 +93,13 @@ fn for_run(tables: Tables, run: Run, edit causes: List<Cause>) -> Candidates? {
   }
 
   candidates
+}
+
+// The cables are in order of size, so those that a run allows lie together.
+fn allowed_cables(cables: [Cable], run: Run) -> [Cable] {
+  first = cables.find_where(cable => run.restrictions.allows_size(cable.size)) else return []
+  rest = cables[first..]
+  rest[..rest.partition_point(cable => run.restrictions.allows_size(cable.size))]
 }
 
 table gap_in(lookup: Lookup) -> Gap? {

@@ -1,7 +1,15 @@
 import ./samples { TableRows }
 
 fn problems_with(runs: [Str], rows: TableRows = TableRows {}) -> Text {
-  _ = for_each_run(samples.job(runs, rows: rows)) catch Unsolvable(e) {
+  problems_in(samples.job(runs, rows: rows))
+}
+
+fn restricted_problems(runs: [Str], rows: TableRows = TableRows {}) -> Text {
+  problems_in(samples.restricted_job(runs, rows: rows))
+}
+
+fn problems_in(job: Job) -> Text {
+  _ = for_each_run(job) catch Unsolvable(e) {
     return e.problems.map(problem => problem.message()).join("\n")
   }
 
@@ -41,4 +49,21 @@ test "a cable that carries the load but not its breaker doesn't fit" {
   expect problems_with(["a,supply,1,41,C,60,0"])
     == "run a: its load of 41 A needs a 63 A breaker, "
       + "but no cable carries more than 42.50 A after derating"
+}
+
+test "a run that allows none of its method's sizes is named, with the columns" {
+  runs: List<Str> = [
+    "a,supply,1,1,C,30,0,3,1,9,",
+    "b,supply,1,1,C,30,0,,17,,",
+    "c,supply,1,1,C,30,0,,,1,",
+    "d,supply,1,1,C,30,0,,7,9,",
+    "e,supply,1,1,X,30,0,4,,,",
+  ]
+  expect restricted_problems(runs) == """
+    run a: cables.csv has no size by method C that meets its fixed_size_mm2 of 3
+    run b: cables.csv has no size by method C that meets its min_size_mm2 of 17
+    run c: cables.csv has no size by method C that meets its max_size_mm2 of 1
+    run d: cables.csv has no size by method C that meets its min_size_mm2 of 7 and max_size_mm2 of 9
+    run e: cables.csv has no cable for method X
+    """
 }

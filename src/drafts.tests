@@ -2,13 +2,14 @@
 // ten-thousandths, so that the model needs nothing but whole numbers.
 import random { Rng }
 import ./limit
-import ./samples { TableRows, runs_sheet }
+import ./samples { TableRows, restricted_sheet, runs_sheet }
 import ./schedule { Job }
 import ./sheet { Sheet }
 import ./units { Number, Positive }
 import ./wiring
 
 pub const one = 10_000
+const cable_sizes = [15_000, 25_000, 4 * one, 10 * one]
 
 pub data CableRow { method: Text, size: Int, capacity: Int?, millivolts: Int? }
 pub data FactorRow { method: Text, low: Int, high: Int, factor: Int? }
@@ -22,6 +23,9 @@ pub data RunRow {
   method: Text,
   ambient: Int,
   bundled_with: Int,
+  fixed_size: Int? = none,
+  min_size: Int? = none,
+  max_size: Int? = none,
 }
 
 // Each list is in its file's order, which is a random one.
@@ -34,6 +38,7 @@ pub data Draft {
   runs: List<RunRow>,
   limit: Int,  // In percent if there's a voltage, and otherwise in volts.
   voltage: Int?,
+  has_optional_columns: Bool = false,
 }
 
 // Whole numbers often land exactly on a limit, and fractions need rounding when they're printed.
@@ -113,6 +118,25 @@ fn upright_pair(first: BreakerRow, second: BreakerRow) -> (Text, Text) {
   if first.rating < second.rating { (second.name, first.name) } else { (first.name, second.name) }
 }
 
+// The same building, with about half of its runs restricted.
+pub fn Draft.restricted(self, seed: Int) -> Draft {
+  var draft = Draft { ..self, has_optional_columns: true }
+  var dice = Dice { rng: random.stream(seed, 3), has_fractions: false, has_gaps: true }
+  for edit run in draft.runs {
+    if dice.below(3) == 0 { dice.restrict_size(edit run) }
+  }
+
+  draft
+}
+
+// Fills any of the three cells, without contradicting itself.
+fn Dice.restrict_size(edit self, edit run: RunRow) {
+  sizes = List.filled_by(3, _ => @one_of(cable_sizes) + @one_of([0, 0, 0, 0, 0, 0, -1, 1])).sorted()
+  if @below(2) == 0 { run.min_size = sizes[0] }
+  if @below(3) == 0 { run.fixed_size = sizes[1] }
+  if @below(2) == 0 { run.max_size = sizes[2] }
+}
+
 // A building whose tables may have slips, anywhere among their rows.
 pub fn Draft.careless(seed: Int) -> Draft {
   var draft = Draft(seed)
@@ -156,7 +180,7 @@ fn Dice.cables(edit self) -> List<CableRow> {
   is_regular = @below(2) == 0
   var rows = List<CableRow>()
   for method in ["B", "C"] {
-    for at, size in [15_000, 25_000, 4 * one, 10 * one] {
+    for at, size in cable_sizes {
       (capacity, millivolts) = if is_regular {
         (@quantity(4 + 6 * at, 9 + 6 * at), @quantity(10 - 3 * at, 12 - 3 * at))
       } else {
@@ -271,12 +295,20 @@ pub fn Draft.table_rows(self) -> TableRows {
 }
 
 pub fn Draft.runs_file(self) -> Sheet {
-  runs_sheet([
-    file_of(@runs, row => {
-      "{row.name},{row.fed_from},{written(row.length)},{written(row.load)},{row.method},"
-        + "{written(row.ambient)},{row.bundled_with}"
-    }),
-  ])
+  if not @has_optional_columns {
+    return runs_sheet([file_of(@runs, row => row.usual_cells())])
+  }
+
+  restricted_sheet([file_of(@runs, row => "{row.usual_cells()},{row.optional_cells()}")])
+}
+
+fn RunRow.usual_cells(self) -> Text {
+  "{@name},{@fed_from},{written(@length)},{written(@load)},{@method},"
+    + "{written(@ambient)},{@bundled_with}"
+}
+
+fn RunRow.optional_cells(self) -> Text {
+  "{written(@fixed_size)},{written(@min_size)},{written(@max_size)},"
 }
 
 pub fn Draft.limit_option(self) -> Text {

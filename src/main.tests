@@ -2,7 +2,7 @@
 import server/scenarios { CommandResult, run_command, start_command, write_file }
 import ./drafts { Draft, written }
 import ./model
-import ./samples { TableRows, runs_sheet }
+import ./samples { TableRows, restricted_sheet, runs_sheet }
 import ./sheet { Sheet }
 
 const command = "runs.csv --tables t --max-drop"
@@ -58,7 +58,7 @@ test "names the runs and prints no schedule if a value is missing" with scenario
 }
 
 test "the command says what the model does" (seed: Int) with scenarios {
-  draft = each(Draft(seed), Draft.tangled(seed), Draft.careless(seed))
+  draft = each(Draft(seed), Draft.tangled(seed), Draft.careless(seed), Draft(seed).restricted(seed))
   voltage = if draft.voltage is none { "" } else { " --voltage {written(draft.voltage)}" }
   problems = model.problems_in(draft).map(problem => "  {problem.message()}\n")
   with_files(draft.runs_file(), draft.table_rows(), () => {
@@ -231,4 +231,59 @@ test "a pair may have equal ratings, or the same breaker twice" with scenarios {
 
       """)
   })
+}
+
+const office_tables = TableRows {
+  cables: "conduit,1.5,16.5,29\nconduit,2.5,23,18\nconduit,4,30,11\nconduit,6,38,7.3\n"
+    + "conduit,10,52,4.4\nconduit,16,69,2.8\n",
+  temperature: "*,10,30,1\n*,41,45,0.79\n",
+  grouping: "*,0,0,1\n",
+  breakers: "B6,6\nB16,16\nC16,16\nB20,20\nB32,32\nC32,32\nC40,40\nC63,63\n",
+  coordination: "C40,B6\nC40,B16\nC40,C16\nC40,B20\n"
+    + "C63,B6\nC63,B16\nC63,C16\nC63,B20\nC63,B32\nC63,C32\n",
+}
+
+fn expect_restricted(runs: [Str], expected: CommandResult, rows: TableRows = office_tables) {
+  with_files(restricted_sheet(runs), rows, () => {
+    expect run_command("{command} 9.2V --csv") == expected
+  })
+}
+
+test "other runs make up for a restricted one, above or below it" with scenarios {
+  runs: List<Str> = [
+    "east,supply,40,30,conduit,30,0,16,,,",
+    "pump,east,30,15,conduit,30,0,,,,",
+    "west,supply,40,30,conduit,30,0,,,,",
+    "fan,west,30,15,conduit,30,0,,,5,",
+  ]
+  expect_restricted(runs, csv_schedule("""
+    east,supply,16,C40,30,40,69.00,3.360,fixed size (breaker raised to coordinate)
+    pump,east,4,B16,15,16,30.00,8.310,voltage drop to pump
+    west,supply,16,C40,30,40,69.00,3.360,voltage drop to fan (breaker raised to coordinate)
+    fan,west,4,B16,15,16,30.00,8.310,voltage drop to fan
+
+    """))
+}
+
+test "a minimum decides only if the next smaller size is below it" with scenarios {
+  runs: List<Str> = [
+    "sockets,supply,10,5,conduit,30,0,,2,,",
+    "lights,supply,10,5,conduit,30,0,,1.5,,",
+    "heater,supply,10,19,conduit,30,0,,2.5,,",
+    "oven,supply,10,28,conduit,30,0,,2.5,6,",
+  ]
+  expect_restricted(runs, csv_schedule("""
+    sockets,supply,2.5,B6,5,6,23.00,0.900,minimum size
+    lights,supply,1.5,B6,5,6,16.50,1.450,smallest size
+    heater,supply,2.5,B20,19,20,23.00,3.420,minimum size
+    oven,supply,6,B32,28,32,38.00,2.044,breaker rating
+
+    """))
+}
+
+test "a fixed size below the minimum is a mistake on its line" with scenarios {
+  expect_restricted(
+    ["hall,supply,10,5,conduit,30,0,,,,", "shed,supply,10,5,conduit,30,0,2.5,4,,"],
+    refusal(2, "runs.csv, line 3: fixed_size_mm2 is below min_size_mm2"),
+  )
 }

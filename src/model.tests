@@ -1,22 +1,30 @@
 // Compares the sizing with a model that tries every cable and every breaker on every run of a small
-// building. The model is written from SPEC.md in whole numbers. It starts from the rows of the
-// files, and calls none of the code's readers or rules.
+// building. The model is written from SPEC.md and the tickets in whole numbers. It starts from the
+// rows of the files, and calls none of the code's readers or rules.
 import ./breakers
 import ./cables
 import ./candidates
-import ./drafts { BreakerRow, Draft, FactorRow, RunRow, one, written }
+import ./drafts { BreakerRow, CableRow, Draft, FactorRow, RunRow, one, written }
 import ./problems { Cause, Gap, Problem, Unsolvable }
 import ./report
 import ./schedule { Job }
 import ./sheet { Mistake }
 import ./sizing
 import ./tables { Blank, Cable }
-import ./units { Number }
+import ./units { Number, Positive }
 
 data Wire { size: Int, capacity: Int, millivolts: Int }
 
-// A run, with what the tables give it. Its wires are in order of size.
-data Leg { row: RunRow, feeder: Int?, wires: List<Wire>, heat: Int, grouping: Int }
+// A run, with what the tables give it. `cables` has all the rows of its method. Its wires are those
+// that it allows, in order of size.
+data Leg {
+  row: RunRow,
+  feeder: Int?,
+  cables: List<CableRow>,
+  wires: List<Wire>,
+  heat: Int,
+  grouping: Int,
+}
 
 // Positions in a leg's wires, and in breakers.csv.
 data Pick { wire: Int, breaker: Int }
@@ -43,14 +51,21 @@ fn runs_below(draft: Draft, name: Str) -> List<RunRow> {
     .flat_map(run => [run] + runs_below(draft, run.name))
 }
 
+fn may_have_size(run: RunRow, size: Int) -> Bool {
+  if run.fixed_size is some(fixed) { return size == fixed }
+  (run.min_size else 0) <= size <= (run.max_size else Int.max_value())
+}
+
 fn leg_for(draft: Draft, row: RunRow) -> Leg {
-  wires = draft.cables.filter(cable => cable.method == row.method).filter_map(cable => {
+  rows = draft.cables.filter(cable => cable.method == row.method)
+  wires = rows.filter(cable => may_have_size(row, cable.size)).filter_map(cable => {
     some(Wire { size: cable.size, capacity: try cable.capacity, millivolts: try cable.millivolts })
   })
 
   Leg {
     row,
     feeder: none,
+    cables: rows,
     wires: wires.sorted_by(wire => wire.size),
     heat: factors_for(draft.temperature, row.method, row.ambient)[0] else panic("it's blank"),
     grouping: factors_for(draft.grouping, row.method, row.bundled_with)[0] else panic("it's blank"),
@@ -95,6 +110,16 @@ fn upside_down_pair(draft: Draft) -> Mistake? {
   Mistake { file: "coordination.csv", line: at + 2, message }
 }
 
+fn size_cells(run: RunRow) -> List<(Text, Positive)> {
+  cells: List<(Text, Int?)> = if run.fixed_size is none {
+    [("min_size_mm2", run.min_size), ("max_size_mm2", run.max_size)]
+  } else {
+    [("fixed_size_mm2", run.fixed_size)]
+  }
+
+  cells.filter_map(((column, size)) => some((column, Positive(Number.units(try size)))))
+}
+
 // The first round of problems: all that a run lacks on its own.
 fn lacks(draft: Draft, run: RunRow) -> List<Cause> {
   var causes = List<Cause>()
@@ -103,6 +128,8 @@ fn lacks(draft: Draft, run: RunRow) -> List<Cause> {
   if rows.first_where(row => row.capacity is none or row.millivolts is none) is some(row) {
     column = if row.capacity is none { "capacity_a" } else { "mv_per_a_m" }
     causes.push(:blank_cell(run.method, Blank { size: Number.units(row.size), column }))
+  } else if not rows.is_empty() and not rows.any(row => may_have_size(run, row.size)) {
+    causes.push(:no_allowed_size(run.method, size_cells(run)))
   }
 
   if gap_among(factors_for(draft.temperature, run.method, run.ambient)) is some(gap) {
@@ -224,11 +251,16 @@ fn World.has_lower_breaker(self, picks: [Pick], at: Int) -> Bool {
 // The one thing that "Decided by" may say. Each case has its whole condition, from README.md, and
 // exactly one has to hold.
 fn World.decided_by(self, picks: [Pick], at: Int) -> Text {
-  if picks[at].wire == 0 { return "smallest size" }
+  leg = @legs[at]
+  if leg.row.fixed_size is not none { return "fixed size" }
+  chosen = leg.wires[picks[at].wire].size
+  next_smaller =
+    leg.cables.map(row => row.size).filter(size => size < chosen).max() else return "smallest size"
+  if leg.row.min_size is some(minimum) and next_smaller < minimum { return "minimum size" }
+
   var shrunk = copy picks
   shrunk[at].wire -= 1
   wire = shrunk[at].wire
-  leg = @legs[at]
   lowest = lowest_rating(@breakers, leg.row.load) else panic("the run has a breaker")
   rating = @breakers[picks[at].breaker].rating
   could_carry = leg.wires[wire].capacity * max(leg.heat, one) >= lowest * one
@@ -437,7 +469,8 @@ fn check_edge(draft: Draft) -> Text? {
 }
 
 test "agrees with trying everything" (seed: Int) {
-  draft = each(Draft(seed), Draft.tangled(seed))
+  plain = each(Draft(seed), Draft.tangled(seed))
+  draft = each(plain, plain.restricted(seed))
   _ = check_world(draft)
   _ = check_edge(draft)
 }
@@ -484,6 +517,35 @@ test "agrees with trying everything, in worlds with and without a schedule" {
   }
 }
 
+test "agrees with trying everything that's allowed, when runs are restricted" {
+  set_time_limit(120s)
+  var answers = List<Text>()
+  for seed in 0..3000 {
+    for plain in [Draft(seed), Draft.tangled(seed)] {
+      draft = plain.restricted(seed)
+      answers.push(check_world(draft))
+      if check_edge(draft) is some(answer) { answers.push(answer) }
+    }
+  }
+
+  for words in [
+    ",fixed size\n",
+    ",fixed size (breaker raised",
+    ",minimum size\n",
+    ",minimum size (breaker raised",
+    "meets its fixed_size_mm2",
+    "meets its min_size_mm2",
+    "and max_size_mm2",
+  ] {
+    expect answers.count(answer => answer.contains(words)) >= 5
+  }
+}
+
+test "optional columns that are left blank change nothing" (seed: Int) {
+  draft = each(Draft(seed), Draft.tangled(seed), Draft.careless(seed))
+  expect check_world(Draft { ..draft, has_optional_columns: true }) == check_world(draft)
+}
+
 test "refuses the first slip in the tables, and accepts tables that have none" {
   answers = List.filled_by(1000, seed => check_world(Draft.careless(seed)))
   for words in [
@@ -526,8 +588,9 @@ test "load or breaker rating is blamed only if the smaller cable fails without d
 }
 
 test "with the coarsest thinning, the cables are safe and none can be made smaller" {
+  is_restricted = each(false, true)
   for seed in 0..3000 {
-    draft = Draft(seed)
+    draft = if is_restricted { Draft(seed).restricted(seed) } else { Draft(seed) }
     if not own_problems(draft).is_empty() { continue }
     world = World(draft)
     if not world.has_schedule(_ => true) { continue }

@@ -7,6 +7,7 @@ pub data Problem { run: Text, cause: Cause }
 
 pub type Cause =
   | no_method(method: Text)
+  | no_allowed_size(method: Text, cells: List<(Text, Positive)>)
   | blank_cell(method: Text, blank: Blank)
   | no_heat_factor(gap: Gap, method: Text, ambient: Number)
   | no_grouping_factor(gap: Gap, method: Text, bundled_with: Size)
@@ -27,6 +28,8 @@ pub fn Problem.message(self) -> Text { "run {@run}: {@cause.explanation()}" }
 fn Cause.explanation(self) -> Text {
   match self {
     :no_method(method) => "cables.csv has no cable for method {method}"
+    :no_allowed_size(method, cells) => "cables.csv has no size by method {method} that meets its "
+      + cells.map(((column, size)) => "{column} of {number_text(size)}").join(" and ")
     :blank_cell(method, blank) =>
       "cables.csv has no {blank.column} for {number_text(blank.size)} mm² by method {method}"
     :no_heat_factor(gap, method, ambient) =>

@@ -72,6 +72,8 @@ fn cell(sized: Sizing, at: Size, column: Column) -> Text {
 
 fn constraint_text(constraint: Constraint, runs: [Run]) -> Text {
   match constraint {
+    :fixed_size => "fixed size"
+    :minimum_size => "minimum size"
     :smallest_size => "smallest size"
     :load => "load"
     :breaker_rating => "breaker rating"

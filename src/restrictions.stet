@@ -19,3 +19,24 @@ pub fn Restrictions.contradiction(self) -> Text? {
     else => none
   }
 }
+
+pub spec fn rules_out_size(given: Restrictions, size: Positive) -> Bool {
+  (given.fixed_size is some(fixed) and size != fixed)
+    or (given.min_size is some(low) and size < low)
+    or (given.max_size is some(high) and size > high)
+}
+
+pub fn Restrictions.allows_size(self, size: Positive) -> Bool {
+  claim result == not rules_out_size(self, size)
+
+  (@fixed_size else size) == size and (@min_size else size) <= size <= (@max_size else size)
+}
+
+// The columns that decide which sizes are allowed, each with its cell.
+pub fn Restrictions.size_cells(self) -> List<(Text, Positive)> {
+  if @fixed_size is some(fixed) { return [("fixed_size_mm2", fixed)] }
+  var cells = List<(Text, Positive)>()
+  if @min_size is some(low) { cells.push(("min_size_mm2", low)) }
+  if @max_size is some(high) { cells.push(("max_size_mm2", high)) }
+  cells
+}

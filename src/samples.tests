@@ -25,13 +25,26 @@ pub fn TableRows.sheets(self) -> Sheets {
 
 pub fn TableRows.read(self, runs: [Run] = []) -> Tables { tables.read(@sheets(), runs) }
 
-// Each run is "run,fed_from,length_m,load_a,method,ambient_c,bundled_with".
-pub fn runs_sheet(runs: [Str]) -> Sheet {
-  sheet("runs.csv", "run,fed_from,length_m,load_a,method,ambient_c,bundled_with", runs.join("\n"))
+const run_columns = "run,fed_from,length_m,load_a,method,ambient_c,bundled_with"
+
+pub fn runs_sheet(runs: [Str]) -> Sheet { sheet("runs.csv", run_columns, runs.join("\n")) }
+
+// Each run also has "fixed_size_mm2,min_size_mm2,max_size_mm2,allowed_breakers".
+pub fn restricted_sheet(runs: [Str]) -> Sheet {
+  header = "{run_columns},fixed_size_mm2,min_size_mm2,max_size_mm2,allowed_breakers"
+  sheet("runs.csv", header, runs.join("\n"))
 }
 
 pub fn job(runs: [Str], volts: Amount = 100, rows: TableRows = TableRows {}) -> Job {
-  building = wiring.read(runs_sheet(runs))
+  read_job(runs_sheet(runs), volts, rows)
+}
+
+pub fn restricted_job(runs: [Str], volts: Amount = 100, rows: TableRows = TableRows {}) -> Job {
+  read_job(restricted_sheet(runs), volts, rows)
+}
+
+fn read_job(runs: Sheet, volts: Amount, rows: TableRows) -> Job {
+  building = wiring.read(runs)
   Job { wiring: building, tables: rows.read(building.runs), max_drop: units.femtovolts(volts) }
 }
 

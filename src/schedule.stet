@@ -1,6 +1,7 @@
 // The rules that a schedule has to meet, and the only way to make one. The search for sizes and
 // breakers just proposes lines, so a bug there can't put an unsafe schedule in anyone's hands.
 import ./factors
+import ./restrictions { rules_out_size }
 import ./tables { Cable, Tables }
 import ./units { Factor, Femtovolts }
 import ./wiring { Run, Wiring }
@@ -26,6 +27,7 @@ spec fn meets_the_rules(job: Job, lines: [Line], at: Int) -> Bool {
   runs = job.wiring.runs
   if not (0 <= at < lines.size and at < runs.size) { return false }
   is_from_tables(job.tables, runs[at], lines[at])
+    and is_allowed(runs[at], lines[at])
     and is_protected(job.tables, runs[at], lines[at])
     and is_coordinated(job.tables, runs[at], lines, lines[at])
     and drop_to(runs, lines, at) <= job.max_drop
@@ -37,6 +39,10 @@ spec fn is_from_tables(tables: Tables, run: Run, line: Line) -> Bool {
     and not tables.blanks.has(run.method)
     and factors.gives(tables.temperature, run.method, run.ambient, line.heat)
     and factors.gives(tables.grouping, run.method, run.bundled_with, line.grouping)
+}
+
+spec fn is_allowed(run: Run, line: Line) -> Bool {
+  not rules_out_size(run.restrictions, line.cable.size)
 }
 
 // load <= rating <= capacity × heat × grouping
@@ -102,6 +108,7 @@ pub fn certify(job: Job, lines: [Line]) -> Schedule? {
   for at, line in lines {
     run = runs[at]
     is_safe = check_source(job.tables, run, line)
+      and check_restrictions(run, line)
       and check_protection(job.tables, run, line)
       and check_coordination(job.tables, run, lines, line)
       and drops[at] <= job.max_drop
@@ -118,6 +125,12 @@ fn check_source(tables: Tables, run: Run, line: Line) -> Bool {
     and not tables.blanks.has(run.method)
     and factors.look_up(tables.temperature, run.method, run.ambient) == :found(line.heat)
     and factors.look_up(tables.grouping, run.method, run.bundled_with) == :found(line.grouping)
+}
+
+fn check_restrictions(run: Run, line: Line) -> Bool {
+  claim result == is_allowed(run, line)
+
+  run.restrictions.allows_size(line.cable.size)
 }
 
 fn check_protection(tables: Tables, run: Run, line: Line) -> Bool {

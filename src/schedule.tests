@@ -47,3 +47,14 @@ test "a schedule is refused if its method has a blank cell, or its pair is liste
   job = samples.job(runs, rows: rows)
   expect (certify(job, [line(job, 6, "M40"), line(job, 6, "B40")]) is not none) == (rows == usual)
 }
+
+// Says whether 4 mm² on a B16 passes, for a run that has these four optional cells.
+fn passes_with(cells: Str) -> Bool {
+  job = samples.restricted_job(["lamp,supply,10,16,C,30,0,{cells}"])
+  certify(job, [line(job, 4, "B16")]) is not none
+}
+
+test "a schedule is refused if a run's row rules out its size" {
+  expect passes_with(each(",,,", "4,4,4,"))
+  expect not passes_with(each("2.5,,,", "6,,,", ",4.0001,,", ",,3.9999,"))
+}

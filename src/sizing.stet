@@ -3,11 +3,13 @@ import ./breakers
 import ./cables
 import ./candidates { Candidates, for_each_run }
 import ./schedule { Job, Line, Schedule }
-import ./tables { Cable }
+import ./tables { Cable, Tables }
 import ./units { Positive }
 
 // Why the next smaller cable in the table won't do.
 pub type Constraint =
+  | fixed_size      // No other size will, since the run's is given.
+  | minimum_size    // It's below the run's minimum.
   | smallest_size   // There is none.
   | load            // It can't carry the load.
   | breaker_rating  // It carries the load, but not the lowest breaker that's rated for the load.
@@ -42,7 +44,7 @@ pub fn size(job: Job) -> Sizing {
     schedule.certify(job, lines) else panic("the search proposed a schedule that breaks a rule")
   outlets = worst_outlets(checked)
   constraints = List.filled_by(lines.size, at => {
-    deciding_constraint(candidates[at], lines[at].cable, ratings[at], outlets[at])
+    deciding_constraint(job.tables, candidates[at], lines[at].cable, ratings[at], outlets[at])
   })
 
   is_breaker_raised = List.filled_by(lines.size, at => ratings[at] > candidates[at].lowest_rating)
@@ -50,12 +52,15 @@ pub fn size(job: Job) -> Sizing {
 }
 
 fn deciding_constraint(
+  tables: Tables,
   candidates: Candidates,
   cable: Cable,
   rating: Positive,
   worst_outlet: Size,
 ) -> Constraint {
-  smaller = candidates.cables.last_where(each => each.size < cable.size) else return :smallest_size
+  if candidates.run.restrictions.fixed_size is not none { return :fixed_size }
+  if not tables.has_size_below(candidates.run.method, cable.size) { return :smallest_size }
+  smaller = candidates.cables.last_where(each => each.size < cable.size) else return :minimum_size
   if candidates.carries(smaller, rating) { return :voltage_drop(worst_outlet) }
   if candidates.carries(smaller, candidates.lowest_rating) { return :coordination }
   if candidates.carries_underated(smaller, candidates.lowest_rating) {

@@ -295,3 +295,7 @@ spec fn differ_only_in_pairs(these: [Breaker], those: [Breaker]) -> Bool {
 pub fn Tables.cables_for(self, method: Str) -> [Cable] {
   if @cables.get(method) is some(cables) { cables } else { [] }
 }
+
+pub fn Tables.has_size_below(self, method: Str, size: Positive) -> Bool {
+  @cables_for(method).any(cable => cable.size < size)
+}
