@@ -56,9 +56,9 @@ pub fn for_each_run(job: Job) -> List<Candidates> {
 fn for_run(tables: Tables, run: Run, edit causes: List<Cause>) -> Candidates? {
   listed = tables.cables_for(run.method)
   cables = allowed_cables(listed, run)
-  if tables.blanks.get(run.method) is some(blank) {
+  if tables.blank_for(run) is some(blank) {
     causes.push(:blank_cell(run.method, blank))
-  } else if listed.is_empty() {
+  } else if listed.is_empty() and not tables.blanks.has(run.method) {
     causes.push(:no_method(run.method))
   } else if cables.is_empty() {
     causes.push(:no_allowed_size(run.method, run.restrictions.size_cells()))

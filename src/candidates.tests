@@ -67,3 +67,18 @@ test "a run that allows none of its method's sizes is named, with the columns" {
     run e: cables.csv has no cable for method X
     """
 }
+
+test "a blank cell stops only the runs that allow its size" {
+  rows = TableRows { cables: "C,10,,4\nC,4,36,11\nC,1.5,18,\nB,4,,\n" }
+  runs: List<Str> = [
+    "a,supply,1,1,C,30,0,,2,6,",
+    "b,supply,1,1,C,30,0,,,6,",
+    "c,supply,1,1,C,30,0,10,,,",
+    "d,supply,1,1,B,30,0,6,,,",
+  ]
+  expect restricted_problems(runs, rows) == """
+    run b: cables.csv has no mv_per_a_m for 1.5 mm² by method C
+    run c: cables.csv has no capacity_a for 10 mm² by method C
+    run d: cables.csv has no size by method B that meets its fixed_size_mm2 of 6
+    """
+}

@@ -118,7 +118,7 @@ fn upright_pair(first: BreakerRow, second: BreakerRow) -> (Text, Text) {
   if first.rating < second.rating { (second.name, first.name) } else { (first.name, second.name) }
 }
 
-// The same building, with about half of its runs restricted.
+// The same building, with some of its runs restricted, and sometimes one more blank cell.
 pub fn Draft.restricted(self, seed: Int) -> Draft {
   var draft = Draft { ..self, has_optional_columns: true }
   var dice = Dice { rng: random.stream(seed, 3), has_fractions: false, has_gaps: true }
@@ -126,6 +126,7 @@ pub fn Draft.restricted(self, seed: Int) -> Draft {
     if dice.below(3) == 0 { dice.restrict_size(edit run) }
   }
 
+  if dice.below(8) == 0 { draft.cables[0].capacity = none }
   draft
 }
 

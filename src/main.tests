@@ -287,3 +287,14 @@ test "a fixed size below the minimum is a mistake on its line" with scenarios {
     refusal(2, "runs.csv, line 3: fixed_size_mm2 is below min_size_mm2"),
   )
 }
+
+test "a blank cell doesn't stop the runs that rule out its size" with scenarios {
+  rows = TableRows { ..office_tables, cables: office_tables.cables.replace("16,69", "16,") }
+  runs: List<Str> = ["hall,supply,10,19,conduit,30,0,,,10,", "shed,supply,10,5,conduit,30,0,4,,,"]
+  expected = csv_schedule("""
+    hall,supply,2.5,B20,19,20,23.00,3.420,load
+    shed,supply,4,B6,5,6,30.00,0.550,fixed size
+
+    """)
+  expect_restricted(runs, expected, rows)
+}

@@ -125,10 +125,11 @@ fn lacks(draft: Draft, run: RunRow) -> List<Cause> {
   var causes = List<Cause>()
   rows = draft.cables.filter(cable => cable.method == run.method)
   if rows.is_empty() { causes.push(:no_method(run.method)) }
-  if rows.first_where(row => row.capacity is none or row.millivolts is none) is some(row) {
+  allowed = rows.filter(row => may_have_size(run, row.size))
+  if allowed.first_where(row => row.capacity is none or row.millivolts is none) is some(row) {
     column = if row.capacity is none { "capacity_a" } else { "mv_per_a_m" }
     causes.push(:blank_cell(run.method, Blank { size: Number.units(row.size), column }))
-  } else if not rows.is_empty() and not rows.any(row => may_have_size(run, row.size)) {
+  } else if not rows.is_empty() and allowed.is_empty() {
     causes.push(:no_allowed_size(run.method, size_cells(run)))
   }
 

@@ -1,10 +1,11 @@
 // A Schedule's rules are about the tables in memory. This joins them to the readers' claims, so
 // that they're about the rows of the user's files.
 import ./factors { Band, GroupingCells, TemperatureCells }
+import ./restrictions { rules_out_size }
 import ./schedule { Schedule }
 import ./sheet { Row }
 import ./tables { BreakerCells, CableCells, PairCells, Sheets }
-import ./units { Factor }
+import ./units { Factor, Positive }
 import ./wiring { Run }
 
 pub proof fn lines_are_from_the_files(schedule: Schedule, sheets: Sheets, at: Size) {
@@ -17,7 +18,12 @@ pub proof fn lines_are_from_the_files(schedule: Schedule, sheets: Sheets, at: Si
   spec breakers = schedule.job.tables.breakers
   spec breaker = breakers[line.breaker]
   claim tables.lists_cable(sheets.cables.rows<CableCells>(), run.method, line.cable)
-  claim not tables.lists_blank(sheets.cables.rows<CableCells>(), run.method)
+  claim every size: Positive {
+    if tables.lists_blank(sheets.cables.rows<CableCells>(), run.method, size) {
+      rules_out_size(run.restrictions, size)
+    }
+  }
+
   claim tables.lists_breaker(sheets.breakers.rows<BreakerCells>(), breaker.name, breaker.rating)
   claim if run.feeder is some(feeder) {
     tables.lists_pair(

@@ -36,9 +36,14 @@ spec fn meets_the_rules(job: Job, lines: [Line], at: Int) -> Bool {
 spec fn is_from_tables(tables: Tables, run: Run, line: Line) -> Bool {
   tables.cables.get(run.method) is some(cables)
     and cables.has(line.cable)
-    and not tables.blanks.has(run.method)
+    and rules_out_blanks(tables, run)
     and factors.gives(tables.temperature, run.method, run.ambient, line.heat)
     and factors.gives(tables.grouping, run.method, run.bundled_with, line.grouping)
+}
+
+spec fn rules_out_blanks(tables: Tables, run: Run) -> Bool {
+  blanks = tables.blanks.get(run.method) else return true
+  every blank in blanks { rules_out_size(run.restrictions, blank.size) }
 }
 
 spec fn is_allowed(run: Run, line: Line) -> Bool {
@@ -122,7 +127,7 @@ fn check_source(tables: Tables, run: Run, line: Line) -> Bool {
   claim result == is_from_tables(tables, run, line)
 
   tables.cables_for(run.method).has(line.cable)
-    and not tables.blanks.has(run.method)
+    and tables.blank_for(run) is none
     and factors.look_up(tables.temperature, run.method, run.ambient) == :found(line.heat)
     and factors.look_up(tables.grouping, run.method, run.bundled_with) == :found(line.grouping)
 }

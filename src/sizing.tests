@@ -1,4 +1,4 @@
-import ./samples { TableRows, job }
+import ./samples { TableRows, job, restricted_job }
 
 test "each constraint decides a run" {
   expect size(job(["a,supply,1,5,C,30,0"])).constraints == [:smallest_size]
@@ -33,4 +33,10 @@ test "the breaker isn't blamed if the derated cable can't even carry the load" {
 test "an enlarged feeder names the outlet that needs it" {
   runs: List<Str> = ["main,supply,10,30,C,30,0", "near,main,1,10,C,30,0", "far,main,120,10,C,30,0"]
   expect size(job(runs, 4.5)).constraints == [:voltage_drop(2), :smallest_size, :voltage_drop(2)]
+}
+
+test "a size isn't called the smallest if a smaller one has a blank cell" {
+  rows = TableRows { cables: "C,1.5,,30\nC,2.5,27,18\n" }
+  expect size(restricted_job(["a,supply,1,5,C,30,0,,2,,"], rows: rows)).constraints
+    == [:minimum_size]
 }

@@ -19,7 +19,7 @@ pub data Breaker {
 
 pub type Tables {
   pub readonly cables: Map<Text, List<Cable>>,  // By method, smallest first.
-  pub readonly blanks: Map<Text, Blank>,        // By method, the first one only.
+  pub readonly blanks: Map<Text, List<Blank>>,  // By method, in the file's order.
   pub readonly temperature: List<Band<Number>>,
   pub readonly grouping: List<Band<Int>>,
   pub readonly breakers: List<Breaker>,  // Lowest rating first, and then in the file's order.
@@ -77,14 +77,24 @@ pub spec fn has_cables_of(cables: Map<Text, List<Cable>>, rows: [Row<CableCells>
   }
 }
 
-pub spec fn lists_blank(rows: [Row<CableCells>], method: Str) -> Bool {
+pub spec fn lists_blank(rows: [Row<CableCells>], method: Str, size: Positive) -> Bool {
   any row in rows {
-    row.cells.method == method and (row.cells.capacity_a is none or row.cells.mv_per_a_m is none)
+    row.cells.method == method
+      and row.cells.size_mm2 == size
+      and (row.cells.capacity_a is none or row.cells.mv_per_a_m is none)
   }
 }
 
-pub spec fn has_blanks_of(blanks: Map<Text, Blank>, rows: [Row<CableCells>]) -> Bool {
-  every method: Text { blanks.has(method) == lists_blank(rows, method) }
+pub spec fn has_blank(blanks: Map<Text, List<Blank>>, method: Str, size: Positive) -> Bool {
+  blanks.get(method) is some(found) and any blank in found { blank.size == size }
+}
+
+pub spec fn has_blanks_of(blanks: Map<Text, List<Blank>>, rows: [Row<CableCells>]) -> Bool {
+  every method: Text {
+    every size: Positive {
+      has_blank(blanks, method, size) == lists_blank(rows, method, size)
+    }
+  }
 }
 
 pub spec fn lists_breaker(rows: [Row<BreakerCells>], name: Str, rating: Number) -> Bool {
@@ -134,7 +144,7 @@ pub spec fn has_only_known_methods(tables: Tables, runs: [Run]) -> Bool {
 spec fn is_known(tables: Tables, runs: [Run], method: Str) -> Bool {
   method == "*"
     or (tables.cables.get(method) is some(sizes) and not sizes.is_empty())
-    or tables.blanks.has(method)
+    or (tables.blanks.get(method) is some(blanks) and not blanks.is_empty())
     or any run in runs { run.method == method }
 }
 
@@ -172,15 +182,19 @@ pub fn read(sheets: Sheets, runs: [Run]) -> Tables {
   Tables { cables, blanks, temperature, grouping, breakers }
 }
 
-fn read_cables(file: Sheet) -> (Map<Text, List<Cable>>, Map<Text, Blank>) {
+fn read_cables(file: Sheet) -> (Map<Text, List<Cable>>, Map<Text, List<Blank>>) {
   claim if succeeds { has_cables_of(result.0, file.rows<CableCells>()) }
   claim if succeeds { has_blanks_of(result.1, file.rows<CableCells>()) }
   claim if succeeds {
     every _, sizes in result.0 { not sizes.is_empty() }
   }
 
+  claim if succeeds {
+    every _, found in result.1 { not found.is_empty() }
+  }
+
   rows = file.rows<CableCells>()
-  var cables = Map<Text, List<Cable>>(), blanks = Map<Text, Blank>()
+  var cables = Map<Text, List<Cable>>(), blanks = Map<Text, List<Blank>>()
   var lines = Map<(Text, Number), Int>()
   for at, row in rows {
     invariant has_cables_of(cables, rows[..at])
@@ -197,9 +211,9 @@ fn read_cables(file: Sheet) -> (Map<Text, List<Cable>>, Map<Text, Blank>) {
 
     if (row.cells.capacity_a, row.cells.mv_per_a_m) is (some(capacity), some(mv_per_amp_metre)) {
       cables.get_or_insert(method, []).push(Cable { size, capacity, mv_per_amp_metre })
-    } else if not blanks.has(method) {
+    } else {
       column = if row.cells.capacity_a is none { "capacity_a" } else { "mv_per_a_m" }
-      blanks[method] = Blank { size, column }
+      blanks.get_or_insert(method, []).push(Blank { size, column })
     }
   }
 
@@ -296,6 +310,14 @@ pub fn Tables.cables_for(self, method: Str) -> [Cable] {
   if @cables.get(method) is some(cables) { cables } else { [] }
 }
 
+// The first row with a blank whose size the run could otherwise have.
+pub fn Tables.blank_for(self, run: Run) -> read Blank? {
+  blanks = try @blanks.get(run.method)
+  blanks.first_where(blank => run.restrictions.allows_size(blank.size))
+}
+
+// A size is in the table even if its row has a blank.
 pub fn Tables.has_size_below(self, method: Str, size: Positive) -> Bool {
   @cables_for(method).any(cable => cable.size < size)
+    or (@blanks.get(method) is some(blanks) and blanks.any(blank => blank.size < size))
 }

@@ -17,8 +17,9 @@ test "cables are sorted by size, within their method" {
 test "a blank cell is remembered, and its row isn't offered" {
   tables = TableRows { cables: "B,4,,11\nC,6,46,\nC,10,,\n" }.read()
   expect tables.cables.is_empty()
-  expect tables.blanks["B"] == Blank { size: 4, column: "capacity_a" }
-  expect tables.blanks["C"] == Blank { size: 6, column: "mv_per_a_m" }
+  expect tables.blanks["B"] == [Blank { size: 4, column: "capacity_a" }]
+  expect tables.blanks["C"]
+    == [Blank { size: 6, column: "mv_per_a_m" }, Blank { size: 10, column: "capacity_a" }]
 }
 
 test "breakers are sorted by rating, and a pair only goes one way" {
