@@ -25,7 +25,7 @@ pub fn choose(job: Job, candidates: [Candidates]) -> List<Size> {
       fail Unsolvable { problems: explain_drop(job, candidates, outlooks) }
     }
 
-    own_drop = candidates[at].least_drop(breakers[breaker].rating) else panic("it's usable")
+    own_drop = candidates[at].least_drop(breakers[breaker]) else panic("it's usable")
     chosen.push(breaker)
     left_below.push(allowance - own_drop)
   }
@@ -55,7 +55,7 @@ fn look_ahead(job: Job, candidates: [Candidates]) -> List<Outlook> {
     branches = all_branches.filter(branch => has_usable(outlooks[branch]))
     outlook = breakers.map(breaker => {
       var below: Femtovolts = 0
-      own_drop = try candidates[at].least_drop(breaker.rating)
+      own_drop = try candidates[at].least_drop(breaker)
       for branch in branches {
         below = max(below, try least_under(breaker, outlooks[branch]))
       }
@@ -87,7 +87,7 @@ fn least_under(upstream: Breaker, branch: Outlook) -> Femtovolts? {
 // else because each breaker is ruled out by a different branch.
 fn explain(job: Job, feeder: Candidates, branches: [Size], outlooks: [Outlook]) -> List<Cause> {
   breakers = job.tables.breakers
-  suited = breakers.filter(breaker => feeder.least_drop(breaker.rating) is not none)
+  suited = breakers.filter(breaker => feeder.least_drop(breaker) is not none)
   upstream = suited.map(breaker => breaker.name)
 
   var causes = List<Cause>()
@@ -148,7 +148,7 @@ fn least_limits(job: Job, candidates: [Candidates], outlooks: [Outlook]) -> List
       (some(above), some(below)) = (arriving[position], outlooks[at][position]) else continue
       totals.push(above + below)
       if branches.is_empty() { continue }
-      drop = above + (candidates[at].least_drop(breaker.rating) else panic("it's usable"))
+      drop = above + (candidates[at].least_drop(breaker) else panic("it's usable"))
       for next in breaker.downstream { leaving[next] = min(leaving[next] else drop, drop) }
     }
 

@@ -3,7 +3,8 @@
 import ./factors { Lookup }
 import ./problems { Cause, Gap, Problem, Unsolvable }
 import ./schedule { Job }
-import ./tables { Cable, Tables }
+import ./sheet { Name }
+import ./tables { Breaker, Cable, Tables }
 import ./units { Amount, Factor, Femtovolts, Picoamps, Positive }
 import ./wiring { Run }
 
@@ -12,7 +13,7 @@ pub data Candidates {
   cables: [Cable],  // Those that the run allows, smallest first.
   heat: Factor,
   grouping: Factor,
-  lowest_rating: Positive,  // Of the breakers that are rated for the load.
+  lowest_rating: Positive,  // Of the allowed breakers that are rated for the load.
 }
 
 pub fn Candidates.capacity(self, cable: Cable) -> Picoamps {
@@ -32,10 +33,11 @@ pub fn Candidates.drop_along(self, cable: Cable) -> Femtovolts {
   units.voltage_drop(@run.load, @run.length, cable.mv_per_amp_metre)
 }
 
-// The least that this run can drop under a breaker, or none if that breaker can't protect it.
-// Nothing assumes that a larger size is better, since a table needn't say so.
-pub fn Candidates.least_drop(self, rating: Positive) -> Femtovolts? {
-  if rating < @run.load { return none }
+// The least that this run can drop under a breaker, or none if that breaker isn't allowed or can't
+// protect it. Nothing assumes that a larger size is better, since a table needn't say so.
+pub fn Candidates.least_drop(self, breaker: Breaker) -> Femtovolts? {
+  rating = breaker.rating
+  if rating < @run.load or not @run.restrictions.allows_breaker(breaker.name) { return none }
   @cables.filter(cable => @carries(cable, rating)).map(cable => @drop_along(cable)).min()
 }
 
@@ -72,27 +74,46 @@ fn for_run(tables: Tables, run: Run, edit causes: List<Cause>) -> Candidates? {
     causes.push(:no_grouping_factor(gap, run.method, run.bundled_with))
   }
 
-  lowest = tables.breakers.first_where(breaker => breaker.rating >= run.load)
-  if lowest is none { causes.push(:no_breaker(run.load)) }
+  lowest = lowest_rating(tables.breakers, run, edit causes)
 
   if not causes.is_empty() { return none }
-  (:found(heat_factor), :found(grouping_factor), some(breaker)) =
+  (:found(heat_factor), :found(grouping_factor), some(rating)) =
     (heat, grouping, lowest) else panic("each gap adds a cause")
   candidates = Candidates {
     run,
     cables,
     heat: heat_factor,
     grouping: grouping_factor,
-    lowest_rating: breaker.rating,
+    lowest_rating: rating,
   }
 
   best = cables.map(cable => candidates.capacity(cable)).max() else panic("there's a cable")
-  if best < units.picoamps(breaker.rating) {
-    causes.push(:no_cable(run.load, breaker.rating, best))
+  if best < units.picoamps(rating) {
+    causes.push(:no_cable(run.load, rating, best))
     return none
   }
 
   candidates
+}
+
+// The lowest rating that covers the load, among the breakers that the run allows. Adds a cause if
+// there's none, and for each listed breaker that the table lacks.
+fn lowest_rating(breakers: [Breaker], run: Run, edit causes: List<Cause>) -> Positive? {
+  lowest = breakers.first_where(
+    breaker => breaker.rating >= run.load and run.restrictions.allows_breaker(breaker.name)
+  )
+  listed: [Name] = if run.restrictions.breakers is some(list) { list.names } else { [] }
+  unknown = listed.filter(name => not breakers.any(breaker => breaker.name == name))
+  for name in unknown { causes.push(:unknown_breaker(name)) }
+
+  // A list isn't blamed for its ratings while one of them is unknown.
+  if lowest is none and not listed.is_empty() and unknown.is_empty() {
+    causes.push(:no_allowed_breaker(run.load))
+  } else if breakers.all(breaker => breaker.rating < run.load) {
+    causes.push(:no_breaker(run.load))
+  }
+
+  lowest?.rating
 }
 
 // The cables are in order of size, so those that a run allows lie together.

@@ -16,12 +16,15 @@ fn problems_in(job: Job) -> Text {
   "none"
 }
 
+fn rated(rating: Positive) -> Breaker { Breaker { name: "B", rating, downstream: Set() } }
+
 test "a breaker has to lie between the load and both deratings" {
   job = samples.job(["a,supply,10,7,C,40,5"])
   candidates = for_each_run(job)[0]
   expect (candidates.heat, candidates.grouping, candidates.lowest_rating) == (0.8, 0.5, 16)
-  expect candidates.least_drop(6.9999) is none and candidates.least_drop(34.0001) is none
-  expect candidates.least_drop(each(7, 34)) == units.femtovolts(0.175)
+  expect candidates.least_drop(rated(6.9999)) is none
+    and candidates.least_drop(rated(34.0001)) is none
+  expect candidates.least_drop(rated(each(7, 34))) == units.femtovolts(0.175)
 }
 
 test "every run that lacks a value is named, with all that it lacks" {
@@ -80,5 +83,25 @@ test "a blank cell stops only the runs that allow its size" {
     run b: cables.csv has no mv_per_a_m for 1.5 mm² by method C
     run c: cables.csv has no capacity_a for 10 mm² by method C
     run d: cables.csv has no size by method B that meets its fixed_size_mm2 of 6
+    """
+}
+
+test "a run is named if it lists unknown breakers, or only ones below its load" {
+  runs: List<Str> = [
+    "a,supply,1,5,C,30,0,,,,b6;B6;D16;b6",
+    "b,supply,1,17,C,30,0,,,,B6;B16",
+    "c,supply,1,17,C,30,0,,,,B6;D20",
+    "d,supply,1,64,C,30,0,,,,M63",
+    "e,supply,1,64,C,30,0,3,,,M80",
+  ]
+  expect restricted_problems(runs) == """
+    run a: its allowed_breakers lists D16, which isn't in breakers.csv
+    run a: its allowed_breakers lists b6, which isn't in breakers.csv
+    run b: none of its allowed_breakers is rated for its load of 17 A
+    run c: its allowed_breakers lists D20, which isn't in breakers.csv
+    run d: none of its allowed_breakers is rated for its load of 64 A
+    run e: cables.csv has no size by method C that meets its fixed_size_mm2 of 3
+    run e: its allowed_breakers lists M80, which isn't in breakers.csv
+    run e: no breaker is rated for its load of 64 A
     """
 }

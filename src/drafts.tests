@@ -26,6 +26,7 @@ pub data RunRow {
   fixed_size: Int? = none,
   min_size: Int? = none,
   max_size: Int? = none,
+  allowed_breakers: List<Text> = [],
 }
 
 // Each list is in its file's order, which is a random one.
@@ -121,9 +122,10 @@ fn upright_pair(first: BreakerRow, second: BreakerRow) -> (Text, Text) {
 // The same building, with some of its runs restricted, and sometimes one more blank cell.
 pub fn Draft.restricted(self, seed: Int) -> Draft {
   var draft = Draft { ..self, has_optional_columns: true }
-  var dice = Dice { rng: random.stream(seed, 3), has_fractions: false, has_gaps: true }
+  var dice = Dice { rng: random.stream(seed, 3), has_fractions: false, has_gaps: false }
   for edit run in draft.runs {
     if dice.below(3) == 0 { dice.restrict_size(edit run) }
+    if dice.below(4) == 0 { run.allowed_breakers = dice.breaker_names(draft.breakers) }
   }
 
   if dice.below(8) == 0 { draft.cables[0].capacity = none }
@@ -136,6 +138,13 @@ fn Dice.restrict_size(edit self, edit run: RunRow) {
   if @below(2) == 0 { run.min_size = sizes[0] }
   if @below(3) == 0 { run.fixed_size = sizes[1] }
   if @below(2) == 0 { run.max_size = sizes[2] }
+}
+
+// A name may be repeated, or be one that the table lacks.
+fn Dice.breaker_names(edit self, breakers: [BreakerRow]) -> List<Text> {
+  List.filled_by(1 + @below(5), _ => {
+    if @below(40) == 0 { @one_of<Text>(["k", "Z"]) } else { @one_of(breakers).name }
+  })
 }
 
 // A building whose tables may have slips, anywhere among their rows.
@@ -309,7 +318,7 @@ fn RunRow.usual_cells(self) -> Text {
 }
 
 fn RunRow.optional_cells(self) -> Text {
-  "{written(@fixed_size)},{written(@min_size)},{written(@max_size)},"
+  "{written(@fixed_size)},{written(@min_size)},{written(@max_size)},{@allowed_breakers.join("; ")}"
 }
 
 pub fn Draft.limit_option(self) -> Text {

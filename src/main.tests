@@ -251,13 +251,13 @@ fn expect_restricted(runs: [Str], expected: CommandResult, rows: TableRows = off
 
 test "other runs make up for a restricted one, above or below it" with scenarios {
   runs: List<Str> = [
-    "east,supply,40,30,conduit,30,0,16,,,",
+    "east,supply,40,30,conduit,30,0,16,,,C40",
     "pump,east,30,15,conduit,30,0,,,,",
     "west,supply,40,30,conduit,30,0,,,,",
     "fan,west,30,15,conduit,30,0,,,5,",
   ]
   expect_restricted(runs, csv_schedule("""
-    east,supply,16,C40,30,40,69.00,3.360,fixed size (breaker raised to coordinate)
+    east,supply,16,C40,30,40,69.00,3.360,fixed size
     pump,east,4,B16,15,16,30.00,8.310,voltage drop to pump
     west,supply,16,C40,30,40,69.00,3.360,voltage drop to fan (breaker raised to coordinate)
     fan,west,4,B16,15,16,30.00,8.310,voltage drop to fan
@@ -297,4 +297,27 @@ test "a blank cell doesn't stop the runs that rule out its size" with scenarios 
 
     """)
   expect_restricted(runs, expected, rows)
+}
+
+test "a run gets the lowest of its listed breakers, which doesn't count as raised" with scenarios {
+  runs: List<Str> = [
+    "board,supply,10,30,conduit,30,0,16,,,",
+    "motor,board,10,14,conduit,30,0,,,,C32; C16",
+    "sockets,board,10,10,conduit,30,0,,,,B32",
+    "fridge,board,10,2,conduit,30,0,,,,C16;B16;C16",
+  ]
+  expect_restricted(runs, csv_schedule("""
+    board,supply,16,C63,30,63,69.00,0.840,fixed size (breaker raised to coordinate)
+    motor,board,1.5,C16,14,16,16.50,4.900,smallest size
+    sockets,board,6,B32,10,32,38.00,1.570,breaker rating
+    fridge,board,1.5,B16,2,16,16.50,1.420,smallest size
+
+    """))
+}
+
+test "an unknown breaker is refused even if another in the list would do" with scenarios {
+  expect_restricted(["motor,supply,10,14,conduit,30,0,,,,C16;D16"], refusal(1, """
+    there is no schedule, because:
+      run motor: its allowed_breakers lists D16, which isn't in breakers.csv
+    """))
 }

@@ -83,8 +83,15 @@ fn gap_among(factors: [Int?]) -> Gap? {
   if factors.any(factor => factor != factors[0]) { :conflicting } else { none }
 }
 
-fn lowest_rating(breakers: [BreakerRow], load: Int) -> Int? {
-  breakers.map(breaker => breaker.rating).filter(rating => rating >= load).min()
+fn may_have_breaker(run: RunRow, breaker: BreakerRow) -> Bool {
+  run.allowed_breakers.is_empty() or run.allowed_breakers.has(breaker.name)
+}
+
+fn lowest_rating(breakers: [BreakerRow], run: RunRow) -> Int? {
+  breakers
+    .filter(breaker => may_have_breaker(run, breaker) and breaker.rating >= run.load)
+    .map(breaker => breaker.rating)
+    .min()
 }
 
 // The first slip in the tables. A file's first row is on line 2.
@@ -120,6 +127,19 @@ fn size_cells(run: RunRow) -> List<(Text, Positive)> {
   cells.filter_map(((column, size)) => some((column, Positive(Number.units(try size)))))
 }
 
+fn breaker_lacks(breakers: [BreakerRow], run: RunRow) -> List<Cause> {
+  known = Set.of(breakers.map(breaker => breaker.name))
+  unknown = Set.of(run.allowed_breakers).difference(known).keys().sorted()
+  load = Number.units(run.load)
+  if not run.allowed_breakers.is_empty() and unknown.is_empty() {
+    return if lowest_rating(breakers, run) is none { [:no_allowed_breaker(load)] } else { [] }
+  }
+
+  causes = unknown.map(name => Cause.unknown_breaker(name))
+  if breakers.any(breaker => breaker.rating >= run.load) { return causes }
+  causes + [:no_breaker(load)]
+}
+
 // The first round of problems: all that a run lacks on its own.
 fn lacks(draft: Draft, run: RunRow) -> List<Cause> {
   var causes = List<Cause>()
@@ -141,10 +161,11 @@ fn lacks(draft: Draft, run: RunRow) -> List<Cause> {
     causes.push(:no_grouping_factor(gap, run.method, run.bundled_with))
   }
 
-  load = Number.units(run.load)
-  rating = lowest_rating(draft.breakers, run.load) else return causes + [:no_breaker(load)]
+  causes += breaker_lacks(draft.breakers, run)
   if not causes.is_empty() { return causes }
 
+  load = Number.units(run.load)
+  rating = lowest_rating(draft.breakers, run) else panic("the run has a breaker")
   leg = leg_for(draft, run)
   best = leg.wires.map(wire => wire.capacity * leg.heat * leg.grouping).max() else panic("a wire")
   if best < rating * one * one { [:no_cable(load, Number.units(rating), best)] } else { [] }
@@ -163,6 +184,7 @@ fn World.drop_to(self, picks: [Pick], at: Int) -> Int {
 fn World.allows(self, picks: [Pick], at: Int) -> Bool {
   leg = @legs[at]
   breaker = @breakers[picks[at].breaker]
+  if not may_have_breaker(leg.row, breaker) { return false }
   if breaker.rating < leg.row.load or not leg.carries(picks[at].wire, breaker.rating) {
     return false
   }
@@ -262,7 +284,7 @@ fn World.decided_by(self, picks: [Pick], at: Int) -> Text {
   var shrunk = copy picks
   shrunk[at].wire -= 1
   wire = shrunk[at].wire
-  lowest = lowest_rating(@breakers, leg.row.load) else panic("the run has a breaker")
+  lowest = lowest_rating(@breakers, leg.row) else panic("the run has a breaker")
   rating = @breakers[picks[at].breaker].rating
   could_carry = leg.wires[wire].capacity * max(leg.heat, one) >= lowest * one
   is_too_small = not leg.carries(wire, lowest) and not could_carry
@@ -295,8 +317,7 @@ fn World.printed_row(self, picks: [Pick], at: Int) -> Text {
   hundredths = (wire.capacity * leg.heat * leg.grouping).floor_div(100 * one * one)
   millivolts = @drop_to(picks, at).ceil_div(one * one * one)
   constraint = @decided_by(picks, at)
-  has_note =
-    lowest_rating(@breakers, leg.row.load) != breaker.rating and constraint != "coordination"
+  has_note = lowest_rating(@breakers, leg.row) != breaker.rating and constraint != "coordination"
   "{leg.row.name},{leg.row.fed_from},{written(wire.size)},{breaker.name},"
     + "{written(leg.row.load)},{written(breaker.rating)},"
     + "{hundredths / 100}.{(hundredths % 100).zero_pad(2)},"
@@ -521,7 +542,7 @@ test "agrees with trying everything, in worlds with and without a schedule" {
 test "agrees with trying everything that's allowed, when runs are restricted" {
   set_time_limit(120s)
   var answers = List<Text>()
-  for seed in 0..3000 {
+  for seed in 0..6000 {
     for plain in [Draft(seed), Draft.tangled(seed)] {
       draft = plain.restricted(seed)
       answers.push(check_world(draft))
@@ -537,6 +558,10 @@ test "agrees with trying everything that's allowed, when runs are restricted" {
     "meets its fixed_size_mm2",
     "meets its min_size_mm2",
     "and max_size_mm2",
+    "isn't in breakers.csv",
+    "none of its allowed_breakers",
+    "coordinates with one that suits",
+    "coordinates with all its branches",
   ] {
     expect answers.count(answer => answer.contains(words)) >= 5
   }

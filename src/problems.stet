@@ -11,7 +11,9 @@ pub type Cause =
   | blank_cell(method: Text, blank: Blank)
   | no_heat_factor(gap: Gap, method: Text, ambient: Number)
   | no_grouping_factor(gap: Gap, method: Text, bundled_with: Size)
+  | unknown_breaker(name: Text)
   | no_breaker(load: Amount)
+  | no_allowed_breaker(load: Amount)
   | no_cable(load: Amount, rating: Positive, best: Picoamps)
   | no_pair(upstream: List<Text>, branch: Text, downstream: List<Text>)
   | no_shared_breaker(upstream: List<Text>)
@@ -36,7 +38,10 @@ fn Cause.explanation(self) -> Text {
       "temperature.csv has {gap.words} for {number_text(ambient)} °C by method {method}"
     :no_grouping_factor(gap, method, count) =>
       "grouping.csv has {gap.words} for a cable bundled with {count} by method {method}"
+    :unknown_breaker(name) => "its allowed_breakers lists {name}, which isn't in breakers.csv"
     :no_breaker(load) => "no breaker is rated for its load of {number_text(load)} A"
+    :no_allowed_breaker(load) =>
+      "none of its allowed_breakers is rated for its load of {number_text(load)} A"
     :no_cable(load, rating, best) =>
       "its load of {number_text(load)} A needs a {number_text(rating)} A breaker, "
         + "but no cable carries more than {units.capacity_text(best)} A after derating"

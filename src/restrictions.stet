@@ -32,6 +32,17 @@ pub fn Restrictions.allows_size(self, size: Positive) -> Bool {
   (@fixed_size else size) == size and (@min_size else size) <= size <= (@max_size else size)
 }
 
+pub spec fn rules_out_breaker(given: Restrictions, name: Str) -> Bool {
+  given.breakers is some(list) and every listed in list.names { listed != name }
+}
+
+pub fn Restrictions.allows_breaker(self, name: Str) -> Bool {
+  claim result == not rules_out_breaker(self, name)
+
+  list = @breakers else return true
+  list.names.any(listed => listed == name)
+}
+
 // The columns that decide which sizes are allowed, each with its cell.
 pub fn Restrictions.size_cells(self) -> List<(Text, Positive)> {
   if @fixed_size is some(fixed) { return [("fixed_size_mm2", fixed)] }

@@ -1,7 +1,7 @@
 // The rules that a schedule has to meet, and the only way to make one. The search for sizes and
 // breakers just proposes lines, so a bug there can't put an unsafe schedule in anyone's hands.
 import ./factors
-import ./restrictions { rules_out_size }
+import ./restrictions { rules_out_breaker, rules_out_size }
 import ./tables { Cable, Tables }
 import ./units { Factor, Femtovolts }
 import ./wiring { Run, Wiring }
@@ -27,7 +27,7 @@ spec fn meets_the_rules(job: Job, lines: [Line], at: Int) -> Bool {
   runs = job.wiring.runs
   if not (0 <= at < lines.size and at < runs.size) { return false }
   is_from_tables(job.tables, runs[at], lines[at])
-    and is_allowed(runs[at], lines[at])
+    and is_allowed(job.tables, runs[at], lines[at])
     and is_protected(job.tables, runs[at], lines[at])
     and is_coordinated(job.tables, runs[at], lines, lines[at])
     and drop_to(runs, lines, at) <= job.max_drop
@@ -46,8 +46,10 @@ spec fn rules_out_blanks(tables: Tables, run: Run) -> Bool {
   every blank in blanks { rules_out_size(run.restrictions, blank.size) }
 }
 
-spec fn is_allowed(run: Run, line: Line) -> Bool {
+spec fn is_allowed(tables: Tables, run: Run, line: Line) -> Bool {
   not rules_out_size(run.restrictions, line.cable.size)
+    and tables.breakers.get(line.breaker) is some(breaker)
+    and not rules_out_breaker(run.restrictions, breaker.name)
 }
 
 // load <= rating <= capacity × heat × grouping
@@ -113,7 +115,7 @@ pub fn certify(job: Job, lines: [Line]) -> Schedule? {
   for at, line in lines {
     run = runs[at]
     is_safe = check_source(job.tables, run, line)
-      and check_restrictions(run, line)
+      and check_restrictions(job.tables, run, line)
       and check_protection(job.tables, run, line)
       and check_coordination(job.tables, run, lines, line)
       and drops[at] <= job.max_drop
@@ -132,10 +134,11 @@ fn check_source(tables: Tables, run: Run, line: Line) -> Bool {
     and factors.look_up(tables.grouping, run.method, run.bundled_with) == :found(line.grouping)
 }
 
-fn check_restrictions(run: Run, line: Line) -> Bool {
-  claim result == is_allowed(run, line)
+fn check_restrictions(tables: Tables, run: Run, line: Line) -> Bool {
+  claim result == is_allowed(tables, run, line)
 
-  run.restrictions.allows_size(line.cable.size)
+  breaker = tables.breakers.get(line.breaker) else return false
+  run.restrictions.allows_size(line.cable.size) and run.restrictions.allows_breaker(breaker.name)
 }
 
 fn check_protection(tables: Tables, run: Run, line: Line) -> Bool {

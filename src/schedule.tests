@@ -58,3 +58,8 @@ test "a schedule is refused if a run's row rules out its size" {
   expect passes_with(each(",,,", "4,4,4,"))
   expect not passes_with(each("2.5,,,", "6,,,", ",4.0001,,", ",,3.9999,"))
 }
+
+test "a schedule is refused if a run's row rules out its breaker" {
+  expect passes_with(",,,B20;B16")
+  expect not passes_with(each(",,,B20", ",,,b16", ",,,B1;B160"))
+}

@@ -12,7 +12,7 @@ pub type Constraint =
   | minimum_size    // It's below the run's minimum.
   | smallest_size   // There is none.
   | load            // It can't carry the load.
-  | breaker_rating  // It carries the load, but not the lowest breaker that's rated for the load.
+  | breaker_rating  // It carries the load, but not the lowest allowed breaker that's rated for it.
   | heat            // These three: it would carry that breaker if it weren't derated.
   | grouping
   | heat_and_grouping
