@@ -88,12 +88,16 @@ fn for_run(tables: Tables, run: Run, edit causes: List<Cause>) -> Candidates? {
   }
 
   best = cables.map(cable => candidates.capacity(cable)).max() else panic("there's a cable")
-  if best < units.picoamps(rating) {
+  if best >= units.picoamps(rating) { return candidates }
+
+  if run.restrictions.limits_size() {
+    enough = listed.first_where(cable => candidates.carries(cable, rating))?.size
+    causes.push(:no_allowed_cable(run.load, rating, best, enough))
+  } else {
     causes.push(:no_cable(run.load, rating, best))
-    return none
   }
 
-  candidates
+  none
 }
 
 // The lowest rating that covers the load, among the breakers that the run allows. Adds a cause if

@@ -105,3 +105,16 @@ test "a run is named if it lists unknown breakers, or only ones below its load" 
     run e: no breaker is rated for its load of 64 A
     """
 }
+
+// 2.5 mm² has a blank, and 1 mm² is stronger than the size above it.
+test "a run whose cables are too weak is told the smallest complete size that would do" {
+  rows = TableRows { cables: "C,1,20,40\nC,1.5,18,30\nC,2.5,33,\nC,4,36,11\nC,6,46,7\n" }
+  (cells, rating, ending) = each(
+    ("1.5,,,", 20, "; 1 mm² would carry it"),
+    (",1.5,2,B32", 32, "; 4 mm² would carry it"),
+    ("1.5,,,M63", 63, ""),
+  )
+  expect restricted_problems(["a,supply,1,19,C,30,0,{cells}"], rows)
+    == "run a: its load of 19 A needs a {rating} A breaker, "
+      + "but no allowed cable carries more than 18.00 A after derating{ending}"
+}

@@ -321,3 +321,10 @@ test "an unknown breaker is refused even if another in the list would do" with s
       run motor: its allowed_breakers lists D16, which isn't in breakers.csv
     """))
 }
+
+test "a fixed size is refused if it can't carry its breaker after derating" with scenarios {
+  expect_restricted(["loft,supply,10,19,conduit,45,0,2.5,,,B20"], refusal(1, """
+    there is no schedule, because:
+      run loft: its load of 19 A needs a 20 A breaker, but no allowed cable carries more than 18.17 A after derating; 4 mm² would carry it
+    """))
+}

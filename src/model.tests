@@ -56,12 +56,16 @@ fn may_have_size(run: RunRow, size: Int) -> Bool {
   (run.min_size else 0) <= size <= (run.max_size else Int.max_value())
 }
 
-fn leg_for(draft: Draft, row: RunRow) -> Leg {
-  rows = draft.cables.filter(cable => cable.method == row.method)
-  wires = rows.filter(cable => may_have_size(row, cable.size)).filter_map(cable => {
+// Leaves out the rows that have a blank.
+fn wires_in(rows: [CableRow]) -> List<Wire> {
+  rows.filter_map(cable => {
     some(Wire { size: cable.size, capacity: try cable.capacity, millivolts: try cable.millivolts })
   })
+}
 
+fn leg_for(draft: Draft, row: RunRow) -> Leg {
+  rows = draft.cables.filter(cable => cable.method == row.method)
+  wires = wires_in(rows).filter(wire => may_have_size(row, wire.size))
   Leg {
     row,
     feeder: none,
@@ -168,7 +172,13 @@ fn lacks(draft: Draft, run: RunRow) -> List<Cause> {
   rating = lowest_rating(draft.breakers, run) else panic("the run has a breaker")
   leg = leg_for(draft, run)
   best = leg.wires.map(wire => wire.capacity * leg.heat * leg.grouping).max() else panic("a wire")
-  if best < rating * one * one { [:no_cable(load, Number.units(rating), best)] } else { [] }
+  if best >= rating * one * one { return [] }
+  if size_cells(run).is_empty() { return [:no_cable(load, Number.units(rating), best)] }
+
+  enough = wires_in(rows)
+    .filter(wire => wire.capacity * leg.heat * leg.grouping >= rating * one * one)
+    .map(wire => Positive(Number.units(wire.size)))
+  [:no_allowed_cable(load, Number.units(rating), best, enough.min())]
 }
 
 fn Leg.carries(self, wire: Int, amps: Int) -> Bool {
@@ -560,6 +570,8 @@ test "agrees with trying everything that's allowed, when runs are restricted" {
     "and max_size_mm2",
     "isn't in breakers.csv",
     "none of its allowed_breakers",
+    "no allowed cable carries",
+    "would carry it",
     "coordinates with one that suits",
     "coordinates with all its branches",
   ] {

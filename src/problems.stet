@@ -15,6 +15,7 @@ pub type Cause =
   | no_breaker(load: Amount)
   | no_allowed_breaker(load: Amount)
   | no_cable(load: Amount, rating: Positive, best: Picoamps)
+  | no_allowed_cable(load: Amount, rating: Positive, best: Picoamps, enough_size: Positive?)
   | no_pair(upstream: List<Text>, branch: Text, downstream: List<Text>)
   | no_shared_breaker(upstream: List<Text>)
   | too_much_drop(least: Femtovolts, limit: Femtovolts)
@@ -42,9 +43,13 @@ fn Cause.explanation(self) -> Text {
     :no_breaker(load) => "no breaker is rated for its load of {number_text(load)} A"
     :no_allowed_breaker(load) =>
       "none of its allowed_breakers is rated for its load of {number_text(load)} A"
-    :no_cable(load, rating, best) =>
-      "its load of {number_text(load)} A needs a {number_text(rating)} A breaker, "
-        + "but no cable carries more than {units.capacity_text(best)} A after derating"
+    :no_cable(load, rating, best) => shortfall(load, rating, "cable", best)
+    :no_allowed_cable(load, rating, best, enough_size) => shortfall(
+      load,
+      rating,
+      "allowed cable",
+      best,
+    ) + if enough_size is some(size) { "; {number_text(size)} mm² would carry it" } else { "" }
     :no_pair(upstream, branch, downstream) =>
       "no breaker that suits it ({upstream.join(", ")}) coordinates with one that suits "
         + "its branch {branch} ({downstream.join(", ")})"
@@ -57,4 +62,9 @@ fn Cause.explanation(self) -> Text {
       "its outlets need different breakers to meet the limit of {units.limit_text(limit)} V, "
         + "and the best that they can all have at once is {units.drop_text(least)} V"
   }
+}
+
+fn shortfall(load: Amount, rating: Positive, kind_of_cable: Str, best: Picoamps) -> Text {
+  "its load of {number_text(load)} A needs a {number_text(rating)} A breaker, "
+    + "but no {kind_of_cable} carries more than {units.capacity_text(best)} A after derating"
 }

@@ -43,6 +43,10 @@ pub fn Restrictions.allows_breaker(self, name: Str) -> Bool {
   list.names.any(listed => listed == name)
 }
 
+pub fn Restrictions.limits_size(self) -> Bool {
+  @fixed_size is not none or @min_size is not none or @max_size is not none
+}
+
 // The columns that decide which sizes are allowed, each with its cell.
 pub fn Restrictions.size_cells(self) -> List<(Text, Positive)> {
   if @fixed_size is some(fixed) { return [("fixed_size_mm2", fixed)] }
