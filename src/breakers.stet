@@ -108,6 +108,8 @@ fn explain(job: Job, feeder: Candidates, branches: [Size], outlooks: [Outlook]) 
 // branches can meet the limit one at a time but not together.
 fn explain_drop(job: Job, candidates: [Candidates], outlooks: [Outlook]) -> List<Problem> {
   least = least_limits(job, candidates, outlooks)
+  is_restricted = job.wiring.has_restrictions()
+  costliest = costliest_restrictions(job, candidates)
   var problems = List<Problem>()
   for at, branches in job.wiring.branches() {
     if least[at] <= job.max_drop or branches.any(branch => least[branch] > job.max_drop) {
@@ -115,7 +117,8 @@ fn explain_drop(job: Job, candidates: [Candidates], outlooks: [Outlook]) -> List
     }
 
     cause: Cause = if branches.is_empty() {
-      :too_much_drop(least[at], job.max_drop)
+      name = costliest[at].map(run => copy job.wiring.runs[run].name)
+      :too_much_drop(least[at], job.max_drop, is_restricted, name)
     } else {
       :outlets_conflict(least[at], job.max_drop)
     }
@@ -124,6 +127,20 @@ fn explain_drop(job: Job, candidates: [Candidates], outlooks: [Outlook]) -> List
   }
 
   problems
+}
+
+// Returns, for each run, the run on its path from the supply whose allowed sizes cost the most
+// drop, if any cost some. A tie goes to the nearest to the supply.
+fn costliest_restrictions(job: Job, candidates: [Candidates]) -> List<Size?> {
+  costs = candidates.map(each => each.restriction_cost(job.tables))
+  var costliest = List<Size?>()
+  for at, run in job.wiring.runs {
+    above: Size? = if run.feeder is some(feeder) { costliest[feeder] } else { none }
+    cost_above: Femtovolts = if above is some(other) { costs[other] } else { 0 }
+    costliest.push(if costs[at] > cost_above { at } else { above })
+  }
+
+  costliest
 }
 
 // Returns, for each run, how low the drop from the supply to its worst outlet can be made, over all

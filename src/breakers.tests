@@ -1,5 +1,5 @@
 import ./candidates { for_each_run }
-import ./samples { TableRows, job }
+import ./samples { TableRows, job, restricted_job }
 
 // Returns the breakers' names, or else the problems.
 fn outcome(given: Job) -> Text {
@@ -81,4 +81,34 @@ test "a feeder is named if its branches need different breakers" {
   rows = TableRows { cables: "C,16,85,2\nB,1,6,40\n", coordination: "M40,B6\nM63,B32\n" }
   expect outcome(job(["a,supply,1,35,C,30,0", "b,a,1,5,B,30,0", "c,a,1,30,C,30,0"], rows: rows))
     == "run a: no breaker that suits it (M40, M63) coordinates with all its branches at once"
+}
+
+test "only allowed breakers are said to suit a run" {
+  expect outcome(restricted_job(["a,supply,1,30,C,30,0,,,,M40", "b,a,1,5,C,30,0,,,,B32;B20"]))
+    == "run a: no breaker that suits it (M40) coordinates with one that suits "
+      + "its branch b (B20, B32)"
+}
+
+// On 10 mm², each 100 amp-metres drop 0.4 V, which is 0.15 V more than on the best cable.
+test "an outlet is told the costliest run on its own path, and the upper one in a tie" {
+  runs: List<Str> = [
+    "main,supply,10,10,C,30,0,10,,,",
+    "tied,main,20,5,C,30,0,,,10,",
+    "long,main,40,5,C,30,0,,,10,",
+    "free,main,20,5,C,30,0,,,,",
+    "shed,supply,60,5,C,30,0,,4,,",
+  ]
+  expect outcome(restricted_job(runs, 0.5)) == """
+    run tied: the drop from the supply is 0.800 V with the best allowed cables all the way, and the limit is 0.5 V; the size allowed for main costs the most drop
+    run long: the drop from the supply is 1.200 V with the best allowed cables all the way, and the limit is 0.5 V; the size allowed for long costs the most drop
+    run free: the drop from the supply is 0.650 V with the best allowed cables all the way, and the limit is 0.5 V; the size allowed for main costs the most drop
+    run shed: the drop from the supply is 0.750 V with the best allowed cables all the way, and the limit is 0.5 V
+    """
+}
+
+test "a filled cell on any run makes it the best allowed cables" {
+  (cells, words) = each((",,,", "best"), (",,,B6", "best allowed"), (",1,,", "best allowed"))
+  expect outcome(restricted_job(["a,supply,60,5,C,30,0,,,,", "b,supply,0,5,C,30,0,{cells}"], 0.5))
+    == "run a: the drop from the supply is 0.750 V with the {words} cables all the way, "
+      + "and the limit is 0.5 V"
 }

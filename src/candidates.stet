@@ -41,6 +41,15 @@ pub fn Candidates.least_drop(self, breaker: Breaker) -> Femtovolts? {
   @cables.filter(cable => @carries(cable, rating)).map(cable => @drop_along(cable)).min()
 }
 
+// How much more the best allowed cable drops than the best of its method, whatever they carry.
+pub fn Candidates.restriction_cost(self, tables: Tables) -> Femtovolts {
+  @least_drop_among(@cables) - @least_drop_among(tables.cables_for(@run.method))
+}
+
+fn Candidates.least_drop_among(self, cables: [Cable]) -> Femtovolts {
+  @drop_along(cables.min_by(cable => cable.mv_per_amp_metre) else panic("there's a cable"))
+}
+
 // Fails with the problems of all the runs, so that the user can mend them in one go.
 pub fn for_each_run(job: Job) -> List<Candidates> {
   var found = List<Candidates>(), problems = List<Problem>()

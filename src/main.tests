@@ -328,3 +328,11 @@ test "a fixed size is refused if it can't carry its breaker after derating" with
       run loft: its load of 19 A needs a 20 A breaker, but no allowed cable carries more than 18.17 A after derating; 4 mm² would carry it
     """))
 }
+
+test "an outlet that's over the limit says which cable to look at" with scenarios {
+  runs: List<Str> = ["riser,supply,60,35,conduit,30,0,10,,,", "pump,riser,10,15,conduit,30,0,,,4,"]
+  expect_restricted(runs, refusal(1, """
+    there is no schedule, because:
+      run pump: the drop from the supply is 10.890 V with the best allowed cables all the way, and the limit is 9.2 V; the size allowed for riser costs the most drop
+    """))
+}

@@ -437,6 +437,22 @@ fn World.least_limit(self, at: Int) -> Int {
   }
 }
 
+fn World.has_filled_cell(self) -> Bool {
+  @legs.any(leg => not size_cells(leg.row).is_empty() or not leg.row.allowed_breakers.is_empty())
+}
+
+fn Leg.cost(self) -> Int {
+  allowed = @wires.map(wire => wire.millivolts).min() else panic("a wire")
+  best = wires_in(@cables).map(wire => wire.millivolts).min() else panic("a wire")
+  @row.load * @row.length * (allowed - best)
+}
+
+// Along a path, the runs that are nearer to the supply come first.
+fn World.costliest(self, outlet: Int) -> Text? {
+  path = @positions().filter(at => @is_below(outlet, at) and @legs[at].cost() > 0)
+  @legs[try path.min_by(at => (-@legs[at].cost(), at))].row.name
+}
+
 // The third round: each run whose outlets can't meet the limit, unless that's so of a branch too.
 fn World.drop_problems(self) -> List<Problem> {
   var problems = List<Problem>()
@@ -445,7 +461,7 @@ fn World.drop_problems(self) -> List<Problem> {
     branches = @branches(at)
     if least <= @max_drop or branches.any(branch => @least_limit(branch) > @max_drop) { continue }
     cause: Cause = if branches.is_empty() {
-      :too_much_drop(least, @max_drop)
+      :too_much_drop(least, @max_drop, @has_filled_cell(), @costliest(at))
     } else {
       :outlets_conflict(least, @max_drop)
     }
@@ -572,6 +588,8 @@ test "agrees with trying everything that's allowed, when runs are restricted" {
     "none of its allowed_breakers",
     "no allowed cable carries",
     "would carry it",
+    "with the best allowed cables",
+    "costs the most drop",
     "coordinates with one that suits",
     "coordinates with all its branches",
   ] {

@@ -18,7 +18,8 @@ pub type Cause =
   | no_allowed_cable(load: Amount, rating: Positive, best: Picoamps, enough_size: Positive?)
   | no_pair(upstream: List<Text>, branch: Text, downstream: List<Text>)
   | no_shared_breaker(upstream: List<Text>)
-  | too_much_drop(least: Femtovolts, limit: Femtovolts)
+  // `is_restricted` is about the whole building, and `costliest` is a run on this outlet's path.
+  | too_much_drop(least: Femtovolts, limit: Femtovolts, is_restricted: Bool, costliest: Text?)
   | outlets_conflict(least: Femtovolts, limit: Femtovolts)
 
 pub table Gap | words: Str {
@@ -55,9 +56,12 @@ fn Cause.explanation(self) -> Text {
         + "its branch {branch} ({downstream.join(", ")})"
     :no_shared_breaker(upstream) =>
       "no breaker that suits it ({upstream.join(", ")}) coordinates with all its branches at once"
-    :too_much_drop(least, limit) =>
-      "the drop from the supply is {units.drop_text(least)} V with the best cables all the way, "
-        + "and the limit is {units.limit_text(limit)} V"
+    :too_much_drop(least, limit, is_restricted, costliest) => {
+      cables = if is_restricted { "the best allowed cables" } else { "the best cables" }
+      hint = costliest.map(name => "; the size allowed for {name} costs the most drop") else ""
+      "the drop from the supply is {units.drop_text(least)} V with {cables} all the way, "
+        + "and the limit is {units.limit_text(limit)} V{hint}"
+    }
     :outlets_conflict(least, limit) =>
       "its outlets need different breakers to meet the limit of {units.limit_text(limit)} V, "
         + "and the best that they can all have at once is {units.drop_text(least)} V"

@@ -218,6 +218,10 @@ pub fn Wiring.branches(self) -> List<List<Size>> {
   branches
 }
 
+pub fn Wiring.has_restrictions(self) -> Bool {
+  @runs.any(run => run.restrictions != Restrictions {})
+}
+
 // Loads aren't added up, so a feeder whose load was left too low would be sized too small.
 // Diversity can put a feeder below the sum of its branches, but hardly below one of them alone.
 pub fn Wiring.warnings(self) -> List<Text> {
