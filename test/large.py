@@ -22,16 +22,22 @@ def write(name, header, rows):
         csv.writer(file).writerows([header.split(","), *rows])
 
 
-# Each run is (name, fed_from, length, load), and comes after its feeder.
-def check(title, runs, volts, cables=CABLES, breakers=BREAKERS, pairs=PAIRS, heat="0.87"):
+# Each run is (name, fed_from, length, load), and comes after its feeder. If `restrictions` is
+# given, it has each run's four optional cells by its name.
+def check(title, runs, volts, cables=CABLES, breakers=BREAKERS, pairs=PAIRS, heat="0.87",
+          restrictions=None):
     write("cables.csv", "method,size_mm2,capacity_a,mv_per_a_m",
           [("C", size, *values) for size, values in cables.items()])
     write("temperature.csv", "method,from_c,to_c,factor", [("*", 40, 40, heat)])
     write("grouping.csv", "method,from_bundled,to_bundled,factor", [("*", 1, 1, 0.8)])
     write("breakers.csv", "breaker,rating_a", breakers.items())
     write("coordination.csv", "upstream,downstream", sorted(pairs))
-    write("runs.csv", "run,fed_from,length_m,load_a,method,ambient_c,bundled_with",
-          [(*run, "C", 40, 1) for run in runs])
+    header = "run,fed_from,length_m,load_a,method,ambient_c,bundled_with"
+    rows = [(*run, "C", 40, 1) for run in runs]
+    if restrictions:
+        header += ",fixed_size_mm2,min_size_mm2,max_size_mm2,allowed_breakers"
+        rows = [row + restrictions[row[0]] for row in rows]
+    write("runs.csv", header, rows)
 
     started = time.monotonic()
     command = [os.environ["PROGRAM"], "runs.csv", "--tables", ".", "--max-drop", f"{volts}V", "--csv"]
@@ -51,6 +57,11 @@ def check(title, runs, volts, cables=CABLES, breakers=BREAKERS, pairs=PAIRS, hea
         drops[name] = drops[fed_from] + load * length * Fraction(millivolts) / 1000
         assert drops[name] <= volts, line
         assert 0 <= Fraction(line["total_drop_v"]) - drops[name] < Fraction(1, 1000), line
+        if restrictions:
+            fixed, low, high, names = restrictions[name]
+            size = float(line["size_mm2"])
+            assert (low or size) <= size == (fixed or size) <= (high or size), line
+            assert not names or line["breaker"] in names.split(";"), line
 
 
 rng = random.Random(1)
@@ -77,6 +88,20 @@ command = [os.environ["PROGRAM"], "runs.csv", "--tables", ".", "--max-drop", "1.
 refusal = subprocess.run(command, capture_output=True, text=True)
 assert (refusal.returncode, refusal.stdout) == (1, "") and 0 < len(too_far) < 50_000
 assert re.findall(r"^  run (\w+): the drop", refusal.stderr, re.MULTILINE) == too_far
+
+choices = [(50, "", "", ""), ("", 5, "", "C32;C16"), ("", "", 60, "D40"), ("", "", "", "")]
+specified = {run[0]: rng.choice(choices) for run in board} | {"main": (400, "", "", "D400")}
+check("one board, restricted", board, 9, restrictions=specified)
+
+# Every outlet is far below the one fixed cable, so walking each path would take too long.
+comb = [("s0", "supply", 10, 5, "C", 40, 1, 1.5)]
+comb += [(f"s{at}", f"s{at - 1}", 1, 5, "C", 40, 1, "") for at in range(1, 25_000)]
+comb += [(f"o{at}", f"s{at}", 1, 5, "C", 40, 1, "") for at in range(25_000)]
+write("runs.csv", "run,fed_from,length_m,load_a,method,ambient_c,bundled_with,fixed_size_mm2", comb)
+write("coordination.csv", "upstream,downstream", [("B6", "B6")])
+refusal = subprocess.run(command, capture_output=True, text=True)
+assert (refusal.returncode, refusal.stdout) == (1, "")
+assert refusal.stderr.count("; the size allowed for s0 costs the most drop\n") == 25_000
 
 chain = [(f"r{at}", f"r{at - 1}" if at else "supply", rng.randint(1, 30), 5) for at in range(2_000)]
 check("one chain", chain, 200, pairs={("B6", "B6")})
