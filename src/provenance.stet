@@ -3,10 +3,10 @@
 import ./factors { Band, GroupingCells, TemperatureCells }
 import ./restrictions { rules_out_size }
 import ./schedule { Schedule }
-import ./sheet { Row }
+import ./sheet { Row, Sheet }
 import ./tables { BreakerCells, CableCells, PairCells, Sheets }
 import ./units { Factor, Positive }
-import ./wiring { Run }
+import ./wiring { Run, RunCells }
 
 pub proof fn lines_are_from_the_files(schedule: Schedule, sheets: Sheets, at: Size) {
   require tables.read(sheets, schedule.job.wiring.runs) returns as_read
@@ -80,6 +80,27 @@ pub proof fn lines_are_from_the_files(schedule: Schedule, sheets: Sheets, at: Si
       factor: row.cells.factor,
     })
   }
+}
+
+// The harm that restrictions are there to prevent: the schedule changes what the engineer
+// specified. This is worded from the cells, and shares nothing with the schedule's own rule.
+pub proof fn lines_keep_to_their_rows(
+  schedule: Schedule,
+  file: Sheet,
+  at: Size,
+  row: Row<RunCells>,
+) {
+  require wiring.read(file) returns as_read and identical(as_read, schedule.job.wiring)
+  require at < schedule.lines.size
+  require file.rows<RunCells>(wiring.optional_columns).has(row)
+  require row.cells.run == schedule.job.wiring.runs[at].name
+
+  spec size = schedule.lines[at].cable.size
+  spec breaker = schedule.job.tables.breakers[schedule.lines[at].breaker]
+  claim if row.cells.fixed_size_mm2 is some(fixed) { size == fixed }
+  claim if row.cells.min_size_mm2 is some(low) { size >= low }
+  claim if row.cells.max_size_mm2 is some(high) { size <= high }
+  claim if row.cells.allowed_breakers is some(list) { list.names.has(breaker.name) }
 }
 
 spec fn lists_heat(rows: [Row<TemperatureCells>], run: Run, factor: Factor?) -> Bool {

@@ -12,6 +12,12 @@ pub data Restrictions {
 
 // Says why no size at all could be allowed, if that's so.
 pub fn Restrictions.contradiction(self) -> Text? {
+  claim (result is not none) == every size: Positive { rules_out_size(self, size) }
+
+  // If any size is allowed, this one is.
+  spec witness: Positive = @fixed_size else @min_size else @max_size else 1
+  prove rules_out_size(self, witness) == not @allows_size(witness)
+
   match (@min_size, @fixed_size, @max_size) {
     (some(low), _, some(high)) if low > high => "min_size_mm2 is above max_size_mm2"
     (some(low), some(fixed), _) if fixed < low => "fixed_size_mm2 is below min_size_mm2"

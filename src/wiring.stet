@@ -88,12 +88,20 @@ pub spec fn has_runs_of(runs: [Run], rows: [Row<RunCells>]) -> Bool {
     }
 }
 
+pub spec fn names_each_once(rows: [Row<RunCells>]) -> Bool {
+  every later in 0..rows.size {
+    every earlier in 0..later { rows[earlier].cells.run != rows[later].cells.run }
+  }
+}
+
 // The rows may come in any order. In the result, each run is followed by all that it feeds, and
 // the branches of a run keep the file's order.
 pub fn read(file: Sheet) -> Wiring {
   claim if succeeds {
     has_runs_of(result.runs, file.rows<RunCells>(optional_columns))
   }
+
+  claim if succeeds { names_each_once(file.rows<RunCells>(optional_columns)) }
 
   rows = file.rows<RunCells>(optional_columns)
   if rows.is_empty() { fail file.mistake(1, "there are no runs") }
@@ -154,6 +162,8 @@ fn branch_rows(file: Sheet, rows: [Row<RunCells>]) -> (List<Size>, List<List<Siz
       and result.1.size == rows.size
       and every at, row in rows { all_name(result.1[at], rows, row.cells.run) }
   }
+
+  claim if succeeds { names_each_once(rows) }
 
   var by_name = Map<Text, Size>()
   for at, row in rows {
