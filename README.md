@@ -38,7 +38,7 @@ Numbers have at most four decimal places. Sizes, currents, lengths and drops go 
 
 | File | Columns |
 |-|-|
-| the runs | `run`, `fed_from`, `length_m`, `load_a`, `method`, `ambient_c`, `bundled_with` |
+| the runs | `run`, `fed_from`, `length_m`, `load_a`, `method`, `ambient_c`, `bundled_with`, and the optional ones below |
 | cables.csv | `method`, `size_mm2`, `capacity_a`, `mv_per_a_m` |
 | temperature.csv | `method`, `from_c`, `to_c`, `factor` |
 | grouping.csv | `method`, `from_bundled`, `to_bundled`, `factor` |
@@ -66,7 +66,58 @@ Numbers have at most four decimal places. Sizes, currents, lengths and drops go 
 - A table may not be a link to a file outside its folder. That's one cause of "access is denied".
   The folder itself may be a link.
 
+## Specifying cables and breakers
+The runs file has four optional columns. A missing column or a blank cell restricts nothing.
+**A misspelled heading is an extra column, so it restricts nothing either.**
+
+| Column | The run has |
+|-|-|
+| `fixed_size_mm2` | exactly this size |
+| `min_size_mm2`, `max_size_mm2` | a size within these, ends included. They needn't be sizes in your table |
+| `allowed_breakers` | one of these breakers, as in `C16;C20`. Spaces around names, their order and repeats don't matter. A name with a `;` in it can't be listed |
+
+A size that cables.csv would refuse as a number, a minimum above the maximum, a fixed size outside
+either, an empty name in a list, and one of these columns twice are mistakes in the file.
+
+A run is refused if its method has no size that it allows, if it lists a breaker that breakers.csv
+lacks, or if none that it lists is rated for its load. Every other rule still applies to it. If its
+cables are too weak, you're told the smallest size that would do, if any would.
+
+### Adding a circuit to an existing board
+Give each installed run its size and its breaker, add a row for the new circuit, and raise the loads of
+the feeders above it. Here, a small building's kitchen gains a dishwasher:
+
+    run,fed_from,length_m,load_a,method,ambient_c,bundled_with,fixed_size_mm2,min_size_mm2,max_size_mm2,allowed_breakers
+    main,supply,15,100,clipped,30,0,25,,,M100
+    kitchen,main,12,55,clipped,30,0,10,,,C63
+    oven,kitchen,8,28,conduit,30,0,6,,,B32
+    counter,kitchen,14,19,conduit,30,2,4,,,B20
+    dishwasher,kitchen,9,10,conduit,30,0,,2.5,6,B16;B20
+
+The installed runs are checked under their new loads, and stay as they are:
+
+    tmp/main example/added-circuit.csv --tables example/tables --max-drop 9.2V
+
+    Run         Fed from  Size mm²  Breaker  Load A  Rating A  Capacity A  Total drop V  Decided by
+    main        supply          25  M100        100       100      112.00         2.625  fixed size
+    kitchen     main            10  C63          55        63       63.00         5.529  fixed size
+    oven        kitchen          6  B32          28        32       38.00         7.165  fixed size
+    counter     kitchen          4  B20          19        20       21.00         8.455  fixed size
+    dishwasher  kitchen        2.5  B16          10        16       23.00         7.149  minimum size
+
+    The worst drop is 8.455 V, at counter. The limit is 9.2 V.
+
+If they no longer do, there's no schedule. With `--max-drop 8V`, you get:
+
+    run counter: the drop from the supply is 8.455 V with the best allowed cables all the way, and the limit is 8 V; the size allowed for counter costs the most drop
+
+That ending names the run on the outlet's path whose restriction costs the most, and the nearest to
+the supply in a tie. The cost is load × length × the difference between the least `mv_per_a_m` that the
+run allows and the least of its method, leaving out rows with a blank. If every cost is 0, none is named.
+
 ## How it chooses
+It only chooses what each run allows, and other runs make up for a restricted one, above or below it.
+
 1. From the supply down, each run gets the lowest rated breaker that still leaves a way to finish
    everything below it.
 2. Under those breakers, cables are enlarged for voltage drop wherever that uses the least copper
@@ -75,12 +126,14 @@ Numbers have at most four decimal places. Sizes, currents, lengths and drops go 
    In trials, that was under 0.2% on branching buildings, but up to 7% with 50 runs in series, and
    over 50% with 1,000.
 
-"Decided by" says why the next smaller size in your table won't do:
+"Decided by" is `fixed size` for a run that has one. Otherwise it says why the next smaller size in
+your table won't do:
 
 | Decided by | The next smaller size |
 |-|-|
 | smallest size | doesn't exist |
-| heat, grouping, or both | can't carry the lowest breaker that's rated for the load, but would if it weren't derated. Each factor below 1 is named |
+| minimum size | is below the run's minimum, whatever else it would break |
+| heat, grouping, or both | can't carry the lowest allowed breaker that's rated for the load, but would if it weren't derated. Each factor below 1 is named |
 | load | can't carry the load, and wouldn't carry that breaker even if it weren't derated |
 | breaker rating | carries the load but not that breaker, even if it weren't derated |
 | coordination | carries that breaker, but not the higher one that coordination needs |
@@ -94,7 +147,8 @@ read as names and numbers. They end at the text of the schedule's cells for capa
 the other cells, **including the size and the breaker,** show what was checked is only tested.
 
 **Proved,** for any files that are accepted:
-- Each run has the figures of its row and the feeder that its row names, and no row is left out.
+- Each run has the figures and restrictions of its row and the feeder that its row names, and no row
+  is left out. No two rows name the same run.
 - The cables, factors and breakers are exactly those that the rows give.
 - Every row of factors is for `*`, or for a method that cables.csv or a run has.
 - Two breakers count as coordinating exactly if a row has their two names, that way round.
@@ -110,31 +164,35 @@ the other cells, **including the size and the breaker,** show what was checked i
 **Checked on every run of the program,** by a check that is proved to accept a schedule exactly when
 all of this holds:
 - Every run has a cable that the table lists for its method, and the only two factors that the tables
-  give it. No row of cables.csv for that method has a blank, and nor has any row of factors that
-  covers the run.
+  give it. No row of cables.csv for that method has a blank at a size that the run allows, and nor has
+  any row of factors that covers the run.
+- Every run has a size and a breaker that it allows. That excuses it from none of the other rules.
 - Every breaker is rated for at least its load, and at most its cable's capacity after both factors.
 - Every breaker is listed as coordinating with the one above it.
 - The drop from the supply to the end of every run is within the limit.
 
 It's proved that a `Schedule`, which is what gets printed, can't exist otherwise, and that the cable,
-breaker, pair and factors of each of its lines are rows of the files. The search isn't proved: if it
+breaker, pair and factors of each of its lines are rows of the files. It's also proved that each
+line's size and breaker meet the four optional cells in that run's row. The search isn't proved: if it
 ever proposed a bad schedule, the program would crash and print none.
 
 **Only tested, against a model** that tries every combination on thousands of buildings of up to five
 runs. They have two methods, fractions, shuffled rows, blank cells, missing or conflicting factors,
-and tables in which larger isn't better. Each is also tried at the tightest limit that it can meet,
-and just under it.
-- A schedule is found whenever one exists, with each run once and in order.
+restricted runs, and tables in which larger isn't better. Each is also tried at the tightest limit that
+it can meet, and just under it.
+- A schedule is found whenever an allowed one exists, with each run once and in order.
 - Each breaker is the lowest that will do under those above it, and the cables use the least copper.
 - Every cell of the CSV is right, including "Decided by" and the note on a raised breaker.
 - A refusal names exactly the runs at fault, with the right reasons and figures.
 - Tables are refused for an unknown method or an upside-down pair only if they have one, and at the
   first such line.
 
-**Only tested, on generated files:** that extra columns change nothing, and that "Decided by" blames
-the load or the breaker rating only if the smaller cable is refused without derating too.
+**Only tested, on generated files:** that extra columns and blank optional ones change nothing, and
+that "Decided by" blames the load or the breaker rating only if the smaller cable is refused without
+derating too.
 
-**Only tested, by examples:** splitting the CSV and reading its cells, refusing mistakes such as a
-repeated name or size, the table's layout and last line, the wording of problems, the warning and the
-exit codes. That the command hands each file and option to the right reader is only tested too.
-A script checks schedules of 50,000 runs, which take about a second each, and one refusal of that size.
+**Only tested, by examples:** splitting the CSV and reading its cells, including a list of breakers,
+refusing mistakes such as a repeated size, the table's layout and last line, the wording of problems,
+the warning and the exit codes. That the command hands each file and option to the right reader is only
+tested too.
+A script checks schedules of 50,000 runs, which take about a second each, and two refusals of that size.

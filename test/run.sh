@@ -27,6 +27,12 @@ expect_exit 1 "$PROGRAM" "$example/runs.csv" --tables "$example/tables" --max-dr
 expect_text err 'run lathe: the drop from the supply'
 test ! -s out
 
+expect_exit 0 "$PROGRAM" "$example/added-circuit.csv" --tables "$example/tables" --max-drop 9.2V
+diff "$example/added-circuit.txt" out
+
+expect_exit 1 "$PROGRAM" "$example/added-circuit.csv" --tables "$example/tables" --max-drop 8V
+expect_text err 'the limit is 8 V; the size allowed for counter costs the most drop'
+
 expect_exit 2 "$PROGRAM" missing --tables "$example/tables" --max-drop 9V
 expect_text err 'no such file or folder'
 
