@@ -45,12 +45,10 @@ fn Cause.explanation(self) -> Text {
     :no_allowed_breaker(load) =>
       "none of its allowed_breakers is rated for its load of {number_text(load)} A"
     :no_cable(load, rating, best) => shortfall(load, rating, "cable", best)
-    :no_allowed_cable(load, rating, best, enough_size) => shortfall(
-      load,
-      rating,
-      "allowed cable",
-      best,
-    ) + if enough_size is some(size) { "; {number_text(size)} mm² would carry it" } else { "" }
+    :no_allowed_cable(load, rating, best, enough_size) => {
+      hint = enough_size.map(size => "; {number_text(size)} mm² would carry it") else ""
+      shortfall(load, rating, "allowed cable", best) + hint
+    }
     :no_pair(upstream, branch, downstream) =>
       "no breaker that suits it ({upstream.join(", ")}) coordinates with one that suits "
         + "its branch {branch} ({downstream.join(", ")})"
