@@ -1,5 +1,10 @@
 # Notes
 
+## Open question
+- Should a blank load on a run that feeds nothing count as 0? The sum of no branches is 0, but a
+  forgotten load would then undersize that circuit and every feeder that's added up from it, against
+  rule 5. So it's still a mistake in the file (exit 2), and names the run. Write 0 for a spare.
+
 ## Rules that must always hold
 1. No breaker is rated below the load of its run.
 2. No breaker is rated above what its cable can carry after both heat and bundling.
@@ -15,12 +20,18 @@
 11. No schedule has a breaker rated higher than the one above it.
 12. No schedule gives a run a size or a breaker that its row rules out.
 13. What I specify excuses no run from any rule on load, capacity, coordination or voltage drop.
+14. A load that's added up for me gives the same answer as if I had written that figure in.
+15. A load that I write is never changed.
 
 ## Other rules
 - Names of runs, breakers and methods are matched exactly, including case. Column names aren't.
 - Several runs may be fed from the supply, and their breakers have nothing above to coordinate with.
   To coordinate with a main breaker, give it a run of length 0.
 - A length or a load may be 0.
+- A sum above 1,000,000 A is the same mistake as that figure written in, on the first such line of the
+  file. The message goes on to give the run and the sum.
+- Blank loads are looked at once the runs form a tree. The first on a run that feeds nothing is
+  reported before any sum that's too large.
 - The schedule lists each run before all that it feeds, with branches in the file's order.
 - A blank capacity or drop in cables.csv stops every run of that method that allows its size, since
   the right size might be that one. The first such row is given. To say that a size isn't available,
