@@ -336,3 +336,134 @@ test "an outlet that's over the limit says which cable to look at" with scenario
       run pump: the drop from the supply is 10.890 V with the best allowed cables all the way, and the limit is 9.2 V; the size allowed for riser costs the most drop
     """))
 }
+
+const board_tables = TableRows {
+  ..office_tables,
+  temperature: "*,10,30,1\n",
+  breakers: "B6,6\nB16,16\nB20,20\nB32,32\nC40,40\nC63,63\n",
+  coordination: "C40,B6\nC40,B16\nC40,B20\nC63,B6\nC63,B16\nC63,B20\nC63,B32\nC63,C40\n",
+}
+
+fn expect_board(runs: [Str], expected: CommandResult) {
+  with_files(runs_sheet(runs), board_tables, () => {
+    expect run_command("{command} 9.2V --csv") == expected
+  })
+}
+
+test "a load that's added up is printed like any other" with scenarios {
+  runs: List<Str> = [
+    "board,supply,10,,conduit,30,0",
+    "heater,board,10,19,conduit,30,0",
+    "sockets,board,10,14.5,conduit,30,0",
+  ]
+  stdout = """
+    Run      Fed from  Size mm²  Breaker  Load A  Rating A  Capacity A  Total drop V  Decided by
+    board    supply          10  C40        33.5        40       52.00         1.474  breaker rating
+    heater   board          2.5  B20          19        20       23.00         4.894  load
+    sockets  board          1.5  B16        14.5        16       16.50         5.679  smallest size
+
+    The worst drop is 5.679 V, at sockets. The limit is 9.2 V.
+
+    """
+  with_files(runs_sheet(runs), board_tables, () => {
+    expect run_command("{command} 9.2V") == CommandResult { stdout }
+  })
+}
+
+test "sums of sums aren't rounded, whatever the order of the rows" with scenarios {
+  runs: List<Str> = [
+    "lights,board,10,3.0001,conduit,30,0",
+    "main,supply,10,,conduit,30,0",
+    "heater,board,10,19,conduit,30,0",
+    "board,main,10,,conduit,30,0",
+    "oven,main,10,26,conduit,30,0",
+    "sockets,board,10,14,conduit,30,0",
+  ]
+  expect_board(runs, csv_schedule("""
+    main,supply,16,C63,62.0001,63,69.00,1.737,load
+    board,main,10,C40,36.0001,40,52.00,3.321,breaker rating
+    lights,board,1.5,B6,3.0001,6,16.50,4.191,smallest size
+    heater,board,2.5,B20,19,20,23.00,6.741,load
+    sockets,board,1.5,B16,14,16,16.50,7.381,smallest size
+    oven,main,6,B32,26,32,38.00,3.635,breaker rating
+
+    """))
+}
+
+test "a load that's written for diversity counts towards the run above" with scenarios {
+  runs: List<Str> = [
+    "main,supply,10,,conduit,30,0",
+    "board,main,10,35,conduit,30,0",
+    "heater,board,10,19,conduit,30,0",
+    "dryer,board,10,19,conduit,30,0",
+    "oven,main,10,28,conduit,30,0",
+  ]
+  expect_board(runs, csv_schedule("""
+    main,supply,16,C63,63,63,69.00,1.764,load
+    board,main,10,C40,35,40,52.00,3.304,breaker rating
+    heater,board,2.5,B20,19,20,23.00,6.724,load
+    dryer,board,2.5,B20,19,20,23.00,6.724,load
+    oven,main,6,B32,28,32,38.00,3.808,breaker rating
+
+    """))
+}
+
+test "a feeder's drop goes by its sum" with scenarios {
+  runs: List<Str> = [
+    "shed,supply,60,,conduit,30,0",
+    "pump,shed,5,19,conduit,30,0",
+    "fan,shed,5,16,conduit,30,0",
+  ]
+  expect_board(runs, csv_schedule("""
+    shed,supply,16,C40,35,40,69.00,5.880,voltage drop to fan
+    pump,shed,2.5,B20,19,20,23.00,7.590,load
+    fan,shed,1.5,B16,16,16,16.50,8.200,smallest size
+
+    """))
+}
+
+test "a written 0 stands, with a warning about its branch's sum" with scenarios {
+  runs: List<Str> = [
+    "main,supply,10,0,conduit,30,0",
+    "board,main,10,,conduit,30,0",
+    "heater,board,10,19,conduit,30,0",
+    "sockets,board,10,14.5,conduit,30,0",
+  ]
+  printed = csv_schedule("""
+    main,supply,16,C63,0,63,69.00,0.000,coordination
+    board,main,10,C40,33.5,40,52.00,1.474,breaker rating
+    heater,board,2.5,B20,19,20,23.00,4.894,load
+    sockets,board,1.5,B16,14.5,16,16.50,5.679,smallest size
+
+    """)
+  stderr =
+    "cable-schedule: warning: run main has a load of 0 A, but its branch board alone draws 33.5 A\n"
+  expect_board(runs, CommandResult { ..printed, stderr })
+}
+
+test "a sum that no breaker covers is refused" with scenarios {
+  runs: List<Str> = [
+    "board,supply,10,,conduit,30,0",
+    "heater,board,10,19,conduit,30,0",
+    "dryer,board,10,19,conduit,30,0",
+    "oven,board,10,28,conduit,30,0",
+  ]
+  expect_board(runs, refusal(1, """
+    there is no schedule, because:
+      run board: no breaker is rated for its load of 66 A
+    """))
+}
+
+test "a new circuit that overloads an installed feeder is refused" with scenarios {
+  runs: List<Str> = [
+    "board,supply,10,,conduit,30,0,10,,,C40",
+    "heater,board,10,19,conduit,30,0,2.5,,,B20",
+    "sockets,board,10,14.5,conduit,30,0,1.5,,,B16",
+    "dishwasher,board,10,10,conduit,30,0,,,,",
+  ]
+  expected = refusal(1, """
+    there is no schedule, because:
+      run board: none of its allowed_breakers is rated for its load of 43.5 A
+    """)
+  expect_restricted(runs, expected, board_tables)
+}

@@ -11,7 +11,7 @@ pub data Run {
   name: Name,
   feeder: Size?,  // The position of the run above, or none for the supply.
   length: Amount,
-  load: Amount,
+  load: Amount,  // As written, or else the sum of its branches' loads.
   method: Name,
   ambient: Number,
   bundled_with: Size,
@@ -28,7 +28,7 @@ pub data RunCells {
   run: Name,
   fed_from: Name,
   length_m: Amount,
-  load_a: Amount,
+  load_a: Amount?,
   method: Name,
   ambient_c: Number,
   bundled_with: Size,
@@ -64,7 +64,7 @@ spec fn is_fed_from(runs: [Run], feeder: Size?, name: Str) -> Bool {
 spec fn has_cells(run: Run, cells: RunCells) -> Bool {
   run.name == cells.run
     and run.length == cells.length_m
-    and run.load == cells.load_a
+    and (cells.load_a is none or run.load == cells.load_a)
     and run.method == cells.method
     and run.ambient == cells.ambient_c
     and run.bundled_with == cells.bundled_with
@@ -112,26 +112,34 @@ pub fn read(file: Sheet) -> Wiring {
   }
 
   (from_supply, branches) = branch_rows(file, rows)
-  var wiring = Wiring { runs: [] }, is_reached = List.filled(rows.size, false)
-  var waiting = List<(Size, Size?)>()
-  for row in reverse from_supply { waiting.push((row, none)) }
+  places = tree_order(file, rows, from_supply, branches)
+  check_outlets_have_loads(file, rows, branches)
+  loads = added_loads(rows, places)
+  check_loads_fit(file, rows, places, loads)
+  Wiring {
+    runs: List.filled_by(places.size, at => {
+      rows[places[at].row].cells.as_run(places[at].feeder, Amount(loads[at]))
+    }),
+  }
+}
 
-  spec var sources = List<Size>()
-  while waiting.pop() is some((row, feeder)) {
-    invariant are_ready(waiting, wiring.runs, rows)
-    invariant is_reached.size == rows.size and sources.size == wiring.runs.size
-    invariant every at, source in sources {
-      source < rows.size and is_run_for(wiring.runs, wiring.runs[at], rows[source].cells)
-    }
+// Where a row goes in the tree. `feeder` is a position among the places, as it is among the runs.
+data Place { row: Size, feeder: Size? }
 
-    invariant every at in 0..rows.size {
-      if is_reached[at] { sources.has(at) }
-    }
+fn tree_order(
+  file: Sheet,
+  rows: [Row<RunCells>],
+  from_supply: [Size],
+  branches: [List<Size>],
+) -> List<Place> {
+  var places = List<Place>(), is_reached = List.filled(rows.size, false)
+  var waiting = List<Place>()
+  for row in reverse from_supply { waiting.push(Place { row, feeder: none }) }
 
-    is_reached[row] = true
-    spec sources = sources + [row]
-    wiring.add(rows[row].cells, feeder)
-    for branch in reverse branches[row] { waiting.push((branch, wiring.runs.size - 1)) }
+  while waiting.pop() is some(place) {
+    is_reached[place.row] = true
+    places.push(place)
+    for row in reverse branches[place.row] { waiting.push(Place { row, feeder: places.size - 1 }) }
   }
 
   if is_reached.find(false) is some(row) {
@@ -141,14 +149,42 @@ pub fn read(file: Sheet) -> Wiring {
     )
   }
 
-  wiring
+  places
 }
 
-// Each row that's waiting to be added is paired with the run that it names as its feeder.
-spec fn are_ready(waiting: [(Size, Size?)], runs: [Run], rows: [Row<RunCells>]) -> Bool {
-  every item in waiting {
-    item.0 < rows.size and is_fed_from(runs, item.1, rows[item.0].cells.fed_from)
+// An outlet has nothing to add up. Taking its blank for 0 would undersize it and its feeders.
+fn check_outlets_have_loads(file: Sheet, rows: [Row<RunCells>], branches: [List<Size>]) {
+  for at, row in rows {
+    if row.cells.load_a is none and branches[at].is_empty() {
+      fail file.mistake(
+        row.line,
+        "load_a: is empty, but must be a number, since run {row.cells.run} feeds no other run",
+      )
+    }
   }
+}
+
+// Returns the load at each place. Going backwards, a feeder is reached after all its branches.
+fn added_loads(rows: [Row<RunCells>], places: [Place]) -> List<Number> {
+  var loads = List<Number>.filled(places.size, 0)
+  for at, place in reverse places {
+    if rows[place.row].cells.load_a is some(written) { loads[at] = written }
+    if place.feeder is some(feeder) { loads[feeder] += loads[at] }
+  }
+
+  loads
+}
+
+// A sum that's too large is refused as if it had been written in, so at the first such row.
+fn check_loads_fit(file: Sheet, rows: [Row<RunCells>], places: [Place], loads: [Number]) {
+  too_large = List.filled_by(loads.size, at => at).filter(at => Amount.of(loads[at]) is none)
+  first = too_large.min_by(at => places[at].row) else return
+  row = rows[places[first].row]
+  fail file.mistake(
+    row.line,
+    "load_a: must be from 0 to 1,000,000, but the branches of run {row.cells.run} "
+      + "add up to {number_text(loads[first])} A",
+  )
 }
 
 spec fn all_name(positions: [Size], rows: [Row<RunCells>], feeder: Str) -> Bool {
@@ -203,19 +239,17 @@ fn branch_rows(file: Sheet, rows: [Row<RunCells>]) -> (List<Size>, List<List<Siz
   (from_supply, branches)
 }
 
-fn Wiring.add(edit self, cells: RunCells, feeder: Size?) {
-  require if feeder is some(above) { above < @runs.size }
-
-  @runs.push(Run {
-    name: cells.run,
+fn RunCells.as_run(self, feeder: Size?, load: Amount) -> Run {
+  Run {
+    name: @run,
     feeder,
-    length: cells.length_m,
-    load: cells.load_a,
-    method: cells.method,
-    ambient: cells.ambient_c,
-    bundled_with: cells.bundled_with,
-    restrictions: cells.restrictions(),
-  })
+    length: @length_m,
+    load,
+    method: @method,
+    ambient: @ambient_c,
+    bundled_with: @bundled_with,
+    restrictions: @restrictions(),
+  }
 }
 
 // Returns, for each run, the runs that it feeds directly. An outlet is a run that has none.
@@ -232,7 +266,7 @@ pub fn Wiring.has_restrictions(self) -> Bool {
   @runs.any(run => run.restrictions != Restrictions {})
 }
 
-// Loads aren't added up, so a feeder whose load was left too low would be sized too small.
+// A written load stands, so a feeder whose load was left too low would be sized too small.
 // Diversity can put a feeder below the sum of its branches, but hardly below one of them alone.
 pub fn Wiring.warnings(self) -> List<Text> {
   var warnings = List<Text>()

@@ -133,3 +133,60 @@ test "an optional column may only appear once, even if it's blank" {
   column = each(optional_columns)
   expect mistake_with("{column},{column.upper_ascii()}", ",") == "1: two columns have the same name"
 }
+
+// Each row is "run,fed_from,load_a". Returns the runs' loads, or else the mistake.
+fn loads_in(rows: [Str]) -> Text {
+  text = "run,fed_from,load_a,length_m,method,ambient_c,bundled_with\n"
+    + rows.map(row => "{row},1,C,30,0\n").join("")
+  wiring = read(Sheet { name: "runs.csv", text }) catch e { return "{e.line}: {e.message}" }
+  wiring.runs.map(run => "{run.name} {number_text(run.load)}").join(", ")
+}
+
+test "a blank load is the sum of its branches, to any depth and in any order" {
+  blank = each("", " \t", `""`)
+  expect loads_in(["c,b,0.0001", "a,supply,{blank}", "d,b,2", "b,a,{blank}", "e,a,4", "f,supply,8"])
+    == "a 6.0001, b 2.0001, c 0.0001, d 2, e 4, f 8"
+}
+
+test "a written load stands, and is what counts above it" {
+  load = each(0, 3, 9)
+  expect loads_in(["a,supply,", "b,a,{load}", "c,b,2", "d,b,2"]) == "a {load}, b {load}, c 2, d 2"
+}
+
+test "a blank load on a run that feeds nothing is a mistake" {
+  expect loads_in(["a,supply,"])
+    == "2: load_a: is empty, but must be a number, since run a feeds no other run"
+  expect loads_in(["a,supply,{each("", "5")}", "b,a,", "c,a,", "d,b,"])
+    == "4: load_a: is empty, but must be a number, since run c feeds no other run"
+}
+
+test "blank loads in a loop are refused for the loop" {
+  expect loads_in(["a,b,", "b,a,"])
+    == "2: run a never reaches the supply, since its feeders form a loop"
+}
+
+test "a sum has the same limit as a written load" {
+  expect loads_in(["a,supply,", "b,a,999999", "c,a,1"]) == "a 1000000, b 999999, c 1"
+  expect loads_in(["a,supply,5", "b,a,1000000", "c,a,1"]) == "a 5, b 1000000, c 1"
+
+  limit = "load_a: must be from 0 to 1,000,000"
+  expect loads_in(["d,c,1000000", "b,a,1000000.0001", "a,supply,", "c,b,", "e,c,0.0001"])
+    == "3: {limit}"
+  expect loads_in(["d,c,1000000", "b,a,", "a,supply,", "c,b,", "e,c,0.0001"])
+    == "3: {limit}, but the branches of run b add up to 1000000.0001 A"
+}
+
+test "a load that isn't a number doesn't count as blank" {
+  expect loads_in(["a,supply,{each("-", "none", "null", "1.00001")}", "b,a,1"])
+    == "2: load_a: must be a number with at most 4 decimal places"
+  expect loads_in(["a,supply,-1", "b,a,1"]) == "2: load_a: must be from 0 to 1,000,000"
+}
+
+test "the column of loads is still required" {
+  text = header.replace("load_a,", "") + "a,supply,1,C,30,0\n"
+  expect read(Sheet { name: "runs.csv", text }) fails sheet.Mistake {
+    line: 1,
+    message: "there's no column called load_a",
+    ..,
+  }
+}
