@@ -27,6 +27,7 @@ pub data RunRow {
   min_size: Int? = none,
   max_size: Int? = none,
   allowed_breakers: List<Text> = [],
+  is_load_blank: Bool = false,  // If so, the file leaves `load` for the program to work out.
 }
 
 // Each list is in its file's order, which is a random one.
@@ -145,6 +146,26 @@ fn Dice.breaker_names(edit self, breakers: [BreakerRow]) -> List<Text> {
   List.filled_by(1 + @below(5), _ => {
     if @below(40) == 0 { @one_of<Text>(["k", "Z"]) } else { @one_of(breakers).name }
   })
+}
+
+// The same building, with most feeders' loads left blank. Loads are halved, so that sums often fit.
+pub fn Draft.with_blank_loads(self, seed: Int) -> Draft {
+  var runs = @runs, rng = random.stream(seed, 4)
+  for edit run in runs {
+    run.load /= 2
+    run.is_load_blank = @runs.any(other => other.fed_from == run.name) and rng.below(4) > 0
+  }
+
+  Draft { ..self, runs: runs.map(run => RunRow { ..run, load: load_of(runs, run) }) }
+}
+
+fn load_of(runs: [RunRow], run: RunRow) -> Int {
+  if not run.is_load_blank { return run.load }
+  runs.filter(other => other.fed_from == run.name).sum(branch => load_of(runs, branch))
+}
+
+pub fn Draft.with_loads_written(self) -> Draft {
+  Draft { ..self, runs: @runs.map(run => RunRow { ..run, is_load_blank: false }) }
 }
 
 // A building whose tables may have slips, anywhere among their rows.
@@ -313,8 +334,8 @@ pub fn Draft.runs_file(self) -> Sheet {
 }
 
 fn RunRow.usual_cells(self) -> Text {
-  "{@name},{@fed_from},{written(@length)},{written(@load)},{@method},"
-    + "{written(@ambient)},{@bundled_with}"
+  load = if @is_load_blank { "" } else { written(@load) }
+  "{@name},{@fed_from},{written(@length)},{load},{@method},{written(@ambient)},{@bundled_with}"
 }
 
 fn RunRow.optional_cells(self) -> Text {

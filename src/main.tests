@@ -467,3 +467,14 @@ test "a new circuit that overloads an installed feeder is refused" with scenario
     """)
   expect_restricted(runs, expected, board_tables)
 }
+
+test "a blank load gives the same answer as its sum written in" (seed: Int) with scenarios {
+  draft =
+    each(Draft(seed), Draft.tangled(seed), Draft(seed).restricted(seed)).with_blank_loads(seed)
+  arguments = "{command} {each("0.05V", "1V", "0.1V --csv")}"
+  with_files(draft.runs_file(), draft.table_rows(), () => {
+    added_up = run_command(arguments)
+    write_file("runs.csv", draft.with_loads_written().runs_file().text)
+    expect added_up == run_command(arguments)
+  })
+}

@@ -597,6 +597,32 @@ test "agrees with trying everything that's allowed, when runs are restricted" {
   }
 }
 
+test "agrees with trying everything, when loads are left blank" {
+  set_time_limit(120s)
+  var answers = List<Text>()
+  for seed in 0..2000 {
+    for plain in [Draft(seed), Draft(seed).restricted(seed)] {
+      draft = plain.with_blank_loads(seed)
+      if not draft.runs.any(run => run.is_load_blank) { continue }
+      answers.push(check_world(draft))
+      if check_edge(draft) is some(answer) { answers.push(answer) }
+    }
+  }
+
+  for words in [
+    ",load\n",
+    ",breaker rating",
+    ",voltage drop",
+    "no breaker is rated",
+    "none of its allowed_breakers",
+    "no allowed cable carries",
+    "with the best cables",
+    "costs the most drop",
+  ] {
+    expect answers.count(answer => answer.contains(words)) >= 5
+  }
+}
+
 test "optional columns that are left blank change nothing" (seed: Int) {
   draft = each(Draft(seed), Draft.tangled(seed), Draft.careless(seed))
   expect check_world(Draft { ..draft, has_optional_columns: true }) == check_world(draft)
