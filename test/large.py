@@ -23,9 +23,10 @@ def write(name, header, rows):
 
 
 # Each run is (name, fed_from, length, load), and comes after its feeder. If `restrictions` is
-# given, it has each run's four optional cells by its name.
+# given, it has each run's four optional cells by its name. The runs that are named in `blank` have
+# their loads left out of the file.
 def check(title, runs, volts, cables=CABLES, breakers=BREAKERS, pairs=PAIRS, heat="0.87",
-          restrictions=None):
+          restrictions=None, blank=()):
     write("cables.csv", "method,size_mm2,capacity_a,mv_per_a_m",
           [("C", size, *values) for size, values in cables.items()])
     write("temperature.csv", "method,from_c,to_c,factor", [("*", 40, 40, heat)])
@@ -33,7 +34,8 @@ def check(title, runs, volts, cables=CABLES, breakers=BREAKERS, pairs=PAIRS, hea
     write("breakers.csv", "breaker,rating_a", breakers.items())
     write("coordination.csv", "upstream,downstream", sorted(pairs))
     header = "run,fed_from,length_m,load_a,method,ambient_c,bundled_with"
-    rows = [(*run, "C", 40, 1) for run in runs]
+    rows = [(name, fed_from, length, "" if name in blank else load, "C", 40, 1)
+            for name, fed_from, length, load in runs]
     if restrictions:
         header += ",fixed_size_mm2,min_size_mm2,max_size_mm2,allowed_breakers"
         rows = [row + restrictions[row[0]] for row in rows]
@@ -52,6 +54,7 @@ def check(title, runs, volts, cables=CABLES, breakers=BREAKERS, pairs=PAIRS, hea
         line = by_name[name]
         capacity, millivolts = cables[line["size_mm2"]]
         derated = capacity * Fraction(heat) * Fraction("0.8")
+        assert Fraction(line["load_a"]) == load, line
         assert load <= breakers[line["breaker"]] <= derated, line
         assert fed_from == "supply" or (by_name[fed_from]["breaker"], line["breaker"]) in pairs, line
         drops[name] = drops[fed_from] + load * length * Fraction(millivolts) / 1000
@@ -105,6 +108,11 @@ assert refusal.stderr.count("; the size allowed for s0 costs the most drop\n") =
 
 chain = [(f"r{at}", f"r{at - 1}" if at else "supply", rng.randint(1, 30), 5) for at in range(2_000)]
 check("one chain", chain, 200, pairs={("B6", "B6")})
+
+# Every feeder's load is blank, 25,000 deep, so adding up each one on its own would take too long.
+spine = [(f"s{at}", f"s{at - 1}" if at else "supply", 0, 5 - at // 5_000) for at in range(25_000)]
+outlets = [(f"o{at}", f"s{at}", 1, 1 if at % 5_000 == 4_999 else 0) for at in range(25_000)]
+check("blank loads", spine + outlets, 9, pairs={("B6", "B6")}, blank={run[0] for run in spine})
 
 million = 1_000_000
 extremes = [("a", "supply", million, million), ("b", "a", 0, million)]
