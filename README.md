@@ -46,7 +46,7 @@ Numbers have at most four decimal places. Sizes, currents, lengths and drops go 
 | coordination.csv | `upstream`, `downstream` |
 
 - `fed_from` is another run, or `supply`. Rows may be in any order.
-- `load_a` is the whole design current in that run. **Branches' loads aren't added up for you.**
+- `load_a` is the whole design current in that run. Leave a feeder's blank to have it added up, as below.
 - `bundled_with` counts the **other** cables, so it's 0 for a cable on its own. grouping.csv counts
   the same way, which is one less than most printed tables do.
 - A run drops `load_a × length_m × mv_per_a_m` millivolts, so that figure has to include the return
@@ -66,6 +66,17 @@ Numbers have at most four decimal places. Sizes, currents, lengths and drops go 
 - A table may not be a link to a file outside its folder. That's one cause of "access is denied".
   The folder itself may be a link.
 
+## Leaving a load blank
+If a feeder's `load_a` is blank, its load is the sum of the loads of the runs fed directly from it, with
+nothing rounded. A branch that's blank too counts as its own sum, to any depth. You get the same
+schedule, refusals and warnings as if you had written that figure in, and it's printed with no mark.
+
+- A load that you write stands, even 0, and is what counts towards the run above it. That's how to
+  allow for diversity. **It doesn't change when you add a circuit below it.**
+- A blank load on a run that feeds nothing is a mistake, and isn't taken for 0. Write 0 for a spare.
+- A sum above 1,000,000 A is a mistake, as that figure would be.
+- The `load_a` column itself is required.
+
 ## Specifying cables and breakers
 The runs file has four optional columns. A missing column or a blank cell restricts nothing.
 **A misspelled heading is an extra column, so it restricts nothing either.**
@@ -84,12 +95,13 @@ lacks, or if none that it lists is rated for its load. Every other rule still ap
 cables are too weak, you're told the smallest size that would do, if any would.
 
 ### Adding a circuit to an existing board
-Give each installed run its size and its breaker, add a row for the new circuit, and raise the loads of
-the feeders above it. Here, a small building's kitchen gains a dishwasher:
+Give each installed run its size and its breaker, and add a row for the new circuit. Leave the loads of
+the feeders above it blank, and review any that you write. Here, a small building's kitchen gains a
+dishwasher. The kitchen's load is added up to 57 A, and the 100 A that's written for main stands:
 
     run,fed_from,length_m,load_a,method,ambient_c,bundled_with,fixed_size_mm2,min_size_mm2,max_size_mm2,allowed_breakers
     main,supply,15,100,clipped,30,0,25,,,M100
-    kitchen,main,12,55,clipped,30,0,10,,,C63
+    kitchen,main,12,,clipped,30,0,10,,,C63
     oven,kitchen,8,28,conduit,30,0,6,,,B32
     counter,kitchen,14,19,conduit,30,2,4,,,B20
     dishwasher,kitchen,9,10,conduit,30,0,,2.5,6,B16;B20
@@ -100,16 +112,16 @@ The installed runs are checked under their new loads, and stay as they are:
 
     Run         Fed from  Size mm²  Breaker  Load A  Rating A  Capacity A  Total drop V  Decided by
     main        supply          25  M100        100       100      112.00         2.625  fixed size
-    kitchen     main            10  C63          55        63       63.00         5.529  fixed size
-    oven        kitchen          6  B32          28        32       38.00         7.165  fixed size
-    counter     kitchen          4  B20          19        20       21.00         8.455  fixed size
-    dishwasher  kitchen        2.5  B16          10        16       23.00         7.149  minimum size
+    kitchen     main            10  C63          57        63       63.00         5.635  fixed size
+    oven        kitchen          6  B32          28        32       38.00         7.270  fixed size
+    counter     kitchen          4  B20          19        20       21.00         8.561  fixed size
+    dishwasher  kitchen        2.5  B16          10        16       23.00         7.255  minimum size
 
-    The worst drop is 8.455 V, at counter. The limit is 9.2 V.
+    The worst drop is 8.561 V, at counter. The limit is 9.2 V.
 
 If they no longer do, there's no schedule. With `--max-drop 8V`, you get:
 
-    run counter: the drop from the supply is 8.455 V with the best allowed cables all the way, and the limit is 8 V; the size allowed for counter costs the most drop
+    run counter: the drop from the supply is 8.561 V with the best allowed cables all the way, and the limit is 8 V; the size allowed for counter costs the most drop
 
 That ending names the run on the outlet's path whose restriction costs the most, and the nearest to
 the supply in a tie. The cost is load × length × the difference between the least `mv_per_a_m` that the
