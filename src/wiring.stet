@@ -94,6 +94,22 @@ pub spec fn names_each_once(rows: [Row<RunCells>]) -> Bool {
   }
 }
 
+// The loads of the runs that are fed directly from the one at `feeder`, in ten-thousandths.
+pub spec fn branch_total(runs: [Run], feeder: Int) -> Int {
+  runs.sum(run => if run.feeder == feeder { run.load.units } else { 0 })
+}
+
+// Each run whose row leaves the load blank has the total of its branches.
+spec fn blanks_add_up(runs: [Run], rows: [Row<RunCells>]) -> Bool {
+  every at, run in runs {
+    every row in rows {
+      if row.cells.run == run.name and row.cells.load_a is none {
+        run.load.units == branch_total(runs, at)
+      }
+    }
+  }
+}
+
 // The rows may come in any order. In the result, each run is followed by all that it feeds, and
 // the branches of a run keep the file's order.
 pub fn read(file: Sheet) -> Wiring {
@@ -102,6 +118,9 @@ pub fn read(file: Sheet) -> Wiring {
   }
 
   claim if succeeds { names_each_once(file.rows<RunCells>(optional_columns)) }
+  claim if succeeds {
+    blanks_add_up(result.runs, file.rows<RunCells>(optional_columns))
+  }
 
   rows = file.rows<RunCells>(optional_columns)
   if rows.is_empty() { fail file.mistake(1, "there are no runs") }
@@ -116,15 +135,29 @@ pub fn read(file: Sheet) -> Wiring {
   check_outlets_have_loads(file, rows, branches)
   loads = added_loads(rows, places)
   check_loads_fit(file, rows, places, loads)
-  Wiring {
-    runs: List.filled_by(places.size, at => {
-      rows[places[at].row].cells.as_run(places[at].feeder, Amount(loads[at]))
-    }),
+  runs = List.filled_by(places.size, at => {
+    rows[places[at].row].cells.as_run(places[at].feeder, Amount(loads[at]))
+  })
+
+  prove every at in 0..runs.size { branch_total(runs, at) == drawn(rows, places, at, at + 1) } by {
+    drawn_is_branch_total(rows, places, runs, at, 0)
   }
+
+  Wiring { runs }
 }
 
 // Where a row goes in the tree. `feeder` is a position among the places, as it is among the runs.
 data Place { row: Size, feeder: Size? }
+
+// The place is a row's, and has the feeder that the row names, among the first `count` places.
+spec fn is_placed(place: Place, places: [Place], count: Int, rows: [Row<RunCells>]) -> Bool {
+  row = rows.get(place.row) else return false
+  feeder = place.feeder else return row.cells.fed_from == "supply"
+  feeder < count
+    and places.get(feeder) is some(above)
+    and rows.get(above.row) is some(named)
+    and named.cells.run == row.cells.fed_from
+}
 
 fn tree_order(
   file: Sheet,
@@ -132,11 +165,32 @@ fn tree_order(
   from_supply: [Size],
   branches: [List<Size>],
 ) -> List<Place> {
+  proved require all_name(from_supply, rows, "supply") and branches.size == rows.size
+  proved require every at, row in rows { all_name(branches[at], rows, row.cells.run) }
+  claim if succeeds {
+    every at, place in result { is_placed(place, result, at, rows) }
+  }
+
+  claim if succeeds {
+    every row in 0..rows.size {
+      any place in result { place.row == row }
+    }
+  }
+
   var places = List<Place>(), is_reached = List.filled(rows.size, false)
   var waiting = List<Place>()
   for row in reverse from_supply { waiting.push(Place { row, feeder: none }) }
 
   while waiting.pop() is some(place) {
+    invariant is_reached.size == rows.size
+    invariant every item in waiting { is_placed(item, places, places.size, rows) }
+    invariant every at, item in places { is_placed(item, places, at, rows) }
+    invariant every row in 0..rows.size {
+      if is_reached[row] {
+        any item in places { item.row == row }
+      }
+    }
+
     is_reached[place.row] = true
     places.push(place)
     for row in reverse branches[place.row] { waiting.push(Place { row, feeder: places.size - 1 }) }
@@ -164,10 +218,58 @@ fn check_outlets_have_loads(file: Sheet, rows: [Row<RunCells>], branches: [List<
   }
 }
 
+// What the places from `start` on draw from the one at `feeder`, in ten-thousandths.
+spec fn drawn(rows: [Row<RunCells>], places: [Place], feeder: Int, start: Int) -> Int {
+  decreases max(places.size - start, 0)
+
+  place = places.get(start) else return 0
+  rest = drawn(rows, places, feeder, start + 1)
+  if place.feeder != feeder { return rest }
+  rest + (written_at(rows, places, start) else drawn(rows, places, start, start + 1))
+}
+
+spec fn written_at(rows: [Row<RunCells>], places: [Place], at: Int) -> Int? {
+  place = try places.get(at)
+  row = try rows.get(place.row)
+  (try row.cells.load_a).units
+}
+
+spec fn load_at(rows: [Row<RunCells>], places: [Place], at: Int) -> Int {
+  written_at(rows, places, at) else drawn(rows, places, at, at + 1)
+}
+
+proof fn drawn_is_branch_total(
+  rows: [Row<RunCells>],
+  places: [Place],
+  runs: [Run],
+  feeder: Int,
+  start: Int,
+) {
+  require 0 <= start <= runs.size, runs.size == places.size, feeder >= 0
+  require every at, run in runs {
+    run.feeder == places[at].feeder
+      and (run.feeder else -1) < at
+      and run.load.units == load_at(rows, places, at)
+  }
+
+  decreases runs.size - start
+  claim branch_total(runs[start..], feeder) == drawn(rows, places, feeder, max(start, feeder + 1))
+
+  if start < runs.size { drawn_is_branch_total(rows, places, runs, feeder, start + 1) }
+}
+
 // Returns the load at each place. Going backwards, a feeder is reached after all its branches.
 fn added_loads(rows: [Row<RunCells>], places: [Place]) -> List<Number> {
+  proved require every at, place in places { is_placed(place, places, at, rows) }
+  claim result.size == places.size
+  claim every at, load in result { load.units == load_at(rows, places, at) }
+
   var loads = List<Number>.filled(places.size, 0)
   for at, place in reverse places {
+    invariant loads.size == places.size
+    invariant every ahead in 0..at { loads[ahead].units == drawn(rows, places, ahead, at) }
+    invariant every done in at..places.size { loads[done].units == load_at(rows, places, done) }
+
     if rows[place.row].cells.load_a is some(written) { loads[at] = written }
     if place.feeder is some(feeder) { loads[feeder] += loads[at] }
   }
