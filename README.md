@@ -160,7 +160,9 @@ the other cells, **including the size and the breaker,** show what was checked i
 
 **Proved,** for any files that are accepted:
 - Each run has the figures and restrictions of its row and the feeder that its row names, and no row
-  is left out. No two rows name the same run.
+  is left out or used twice. No two rows name the same run.
+- A load that you write is that run's load. A blank one is exactly the sum of the loads of the runs fed
+  directly from it, and there's at least one such run.
 - The cables, factors and breakers are exactly those that the rows give.
 - Every row of factors is for `*`, or for a method that cables.csv or a run has.
 - Two breakers count as coordinating exactly if a row has their two names, that way round.
@@ -185,13 +187,14 @@ all of this holds:
 
 It's proved that a `Schedule`, which is what gets printed, can't exist otherwise, and that the cable,
 breaker, pair and factors of each of its lines are rows of the files. It's also proved that each
-line's size and breaker meet the four optional cells in that run's row. The search isn't proved: if it
-ever proposed a bad schedule, the program would crash and print none.
+line's size and breaker meet the four optional cells in that run's row, and that its breaker is rated
+for the load in that row, or for the sum if it's blank. The search isn't proved: if it ever proposed a
+bad schedule, the program would crash and print none.
 
 **Only tested, against a model** that tries every combination on thousands of buildings of up to five
 runs. They have two methods, fractions, shuffled rows, blank cells, missing or conflicting factors,
-restricted runs, and tables in which larger isn't better. Each is also tried at the tightest limit that
-it can meet, and just under it.
+restricted runs, blank loads, and tables in which larger isn't better. Each is also tried at the
+tightest limit that it can meet, and just under it.
 - A schedule is found whenever an allowed one exists, with each run once and in order.
 - Each breaker is the lowest that will do under those above it, and the cables use the least copper.
 - Every cell of the CSV is right, including "Decided by" and the note on a raised breaker.
@@ -199,12 +202,12 @@ it can meet, and just under it.
 - Tables are refused for an unknown method or an upside-down pair only if they have one, and at the
   first such line.
 
-**Only tested, on generated files:** that extra columns and blank optional ones change nothing, and
-that "Decided by" blames the load or the breaker rating only if the smaller cable is refused without
-derating too.
+**Only tested, on generated files:** that a blank load gives the same output, warnings and exit code as
+its sum written in, that extra columns and blank optional ones change nothing, and that "Decided by"
+blames the load or the breaker rating only if the smaller cable is refused without derating too.
 
 **Only tested, by examples:** splitting the CSV and reading its cells, including a list of breakers,
-refusing mistakes such as a repeated size, the table's layout and last line, the wording of problems,
-the warning and the exit codes. That the command hands each file and option to the right reader is only
-tested too.
+refusing mistakes such as a repeated size or a sum that's too large, the table's layout and last line,
+the wording of problems, the warning and the exit codes. That the command hands each file and option to
+the right reader is only tested too.
 A script checks schedules of 50,000 runs, which take about a second each, and two refusals of that size.

@@ -103,6 +103,26 @@ pub proof fn lines_keep_to_their_rows(
   claim if row.cells.allowed_breakers is some(list) { list.names.has(breaker.name) }
 }
 
+// The harm that adding up is there to prevent: a feeder is sized for less than it has to carry.
+pub proof fn breakers_cover_their_rows(
+  schedule: Schedule,
+  file: Sheet,
+  at: Size,
+  row: Row<RunCells>,
+) {
+  require wiring.read(file) returns as_read and identical(as_read, schedule.job.wiring)
+  require at < schedule.lines.size
+  require file.rows<RunCells>(wiring.optional_columns).has(row)
+  require row.cells.run == schedule.job.wiring.runs[at].name
+
+  spec rating = schedule.job.tables.breakers[schedule.lines[at].breaker].rating
+  claim if row.cells.load_a is some(written) {
+    rating >= written
+  } else {
+    rating.units >= wiring.branch_total(schedule.job.wiring.runs, at)
+  }
+}
+
 spec fn lists_heat(rows: [Row<TemperatureCells>], run: Run, factor: Factor?) -> Bool {
   any row in rows {
     (row.cells.method == run.method or row.cells.method == "*")

@@ -110,6 +110,21 @@ spec fn blanks_add_up(runs: [Run], rows: [Row<RunCells>]) -> Bool {
   }
 }
 
+// So no branch counts twice in a total.
+spec fn has_each_once(runs: [Run]) -> Bool {
+  every later in 0..runs.size {
+    every earlier in 0..later { runs[earlier].name != runs[later].name }
+  }
+}
+
+spec fn only_feeders_are_blank(rows: [Row<RunCells>]) -> Bool {
+  every row in rows {
+    if row.cells.load_a is none {
+      any branch in rows { branch.cells.fed_from == row.cells.run }
+    }
+  }
+}
+
 // The rows may come in any order. In the result, each run is followed by all that it feeds, and
 // the branches of a run keep the file's order.
 pub fn read(file: Sheet) -> Wiring {
@@ -118,6 +133,11 @@ pub fn read(file: Sheet) -> Wiring {
   }
 
   claim if succeeds { names_each_once(file.rows<RunCells>(optional_columns)) }
+  claim if succeeds { has_each_once(result.runs) }
+  claim if succeeds {
+    only_feeders_are_blank(file.rows<RunCells>(optional_columns))
+  }
+
   claim if succeeds {
     blanks_add_up(result.runs, file.rows<RunCells>(optional_columns))
   }
@@ -159,6 +179,12 @@ spec fn is_placed(place: Place, places: [Place], count: Int, rows: [Row<RunCells
     and named.cells.run == row.cells.fed_from
 }
 
+spec fn places_each_once(places: [Place]) -> Bool {
+  every later in 0..places.size {
+    every earlier in 0..later { places[earlier].row != places[later].row }
+  }
+}
+
 fn tree_order(
   file: Sheet,
   rows: [Row<RunCells>],
@@ -167,6 +193,8 @@ fn tree_order(
 ) -> List<Place> {
   proved require all_name(from_supply, rows, "supply") and branches.size == rows.size
   proved require every at, row in rows { all_name(branches[at], rows, row.cells.run) }
+  proved require names_each_once(rows) and every row in rows { row.cells.run != "supply" }
+  claim if succeeds { places_each_once(result) }
   claim if succeeds {
     every at, place in result { is_placed(place, result, at, rows) }
   }
@@ -183,6 +211,11 @@ fn tree_order(
 
   while waiting.pop() is some(place) {
     invariant is_reached.size == rows.size
+    invariant places_each_once(places) and places_each_once(waiting)
+    invariant every item in waiting {
+      every other in places { item.row != other.row }
+    }
+
     invariant every item in waiting { is_placed(item, places, places.size, rows) }
     invariant every at, item in places { is_placed(item, places, at, rows) }
     invariant every row in 0..rows.size {
@@ -208,6 +241,10 @@ fn tree_order(
 
 // An outlet has nothing to add up. Taking its blank for 0 would undersize it and its feeders.
 fn check_outlets_have_loads(file: Sheet, rows: [Row<RunCells>], branches: [List<Size>]) {
+  proved require branches.size == rows.size
+  proved require every at, row in rows { all_name(branches[at], rows, row.cells.run) }
+  claim if succeeds { only_feeders_are_blank(rows) }
+
   for at, row in rows {
     if row.cells.load_a is none and branches[at].is_empty() {
       fail file.mistake(
@@ -289,8 +326,12 @@ fn check_loads_fit(file: Sheet, rows: [Row<RunCells>], places: [Place], loads: [
   )
 }
 
+// The positions are of rows that name this feeder, in the file's order and with no repeats.
 spec fn all_name(positions: [Size], rows: [Row<RunCells>], feeder: Str) -> Bool {
-  every at in positions { at < rows.size and rows[at].cells.fed_from == feeder }
+  (every at in positions { at < rows.size and rows[at].cells.fed_from == feeder })
+    and every later in 0..positions.size {
+      every earlier in 0..later { positions[earlier] < positions[later] }
+    }
 }
 
 // Returns the rows that the supply feeds, and for each row, the rows that it feeds.
@@ -302,9 +343,16 @@ fn branch_rows(file: Sheet, rows: [Row<RunCells>]) -> (List<Size>, List<List<Siz
   }
 
   claim if succeeds { names_each_once(rows) }
+  claim if succeeds {
+    every row in rows { row.cells.run != "supply" }
+  }
 
   var by_name = Map<Text, Size>()
   for at, row in rows {
+    invariant every done in 0..at {
+      rows[done].cells.run != "supply" and by_name.has(rows[done].cells.run)
+    }
+
     invariant every known, position in by_name {
       position < at and rows[position].cells.run == known
     }
@@ -323,6 +371,12 @@ fn branch_rows(file: Sheet, rows: [Row<RunCells>]) -> (List<Size>, List<List<Siz
 
   var from_supply = List<Size>(), branches = List.filled(rows.size, List<Size>())
   for at, row in rows {
+    invariant branches.size == rows.size
+    invariant all_name(from_supply, rows, "supply") and every done in from_supply { done < at }
+    invariant every above, below in branches {
+      all_name(below, rows, rows[above].cells.run) and every done in below { done < at }
+    }
+
     fed_from = row.cells.fed_from
     if fed_from != supply and not by_name.has(fed_from) {
       fail file.mistake(
