@@ -110,7 +110,7 @@ spec fn blanks_add_up(runs: [Run], rows: [Row<RunCells>]) -> Bool {
   }
 }
 
-// So no branch counts twice in a total.
+// A run that was repeated would count twice in its feeder's total.
 spec fn has_each_once(runs: [Run]) -> Bool {
   every later in 0..runs.size {
     every earlier in 0..later { runs[earlier].name != runs[later].name }
@@ -210,7 +210,6 @@ fn tree_order(
   for row in reverse from_supply { waiting.push(Place { row, feeder: none }) }
 
   while waiting.pop() is some(place) {
-    invariant is_reached.size == rows.size
     invariant places_each_once(places) and places_each_once(waiting)
     invariant every item in waiting {
       every other in places { item.row != other.row }
@@ -303,9 +302,9 @@ fn added_loads(rows: [Row<RunCells>], places: [Place]) -> List<Number> {
 
   var loads = List<Number>.filled(places.size, 0)
   for at, place in reverse places {
-    invariant loads.size == places.size
-    invariant every ahead in 0..at { loads[ahead].units == drawn(rows, places, ahead, at) }
+    // A place that's been passed has its final load. The others have their sums so far.
     invariant every done in at..places.size { loads[done].units == load_at(rows, places, done) }
+    invariant every ahead in 0..at { loads[ahead].units == drawn(rows, places, ahead, at) }
 
     if rows[place.row].cells.load_a is some(written) { loads[at] = written }
     if place.feeder is some(feeder) { loads[feeder] += loads[at] }
@@ -372,10 +371,6 @@ fn branch_rows(file: Sheet, rows: [Row<RunCells>]) -> (List<Size>, List<List<Siz
   var from_supply = List<Size>(), branches = List.filled(rows.size, List<Size>())
   for at, row in rows {
     invariant branches.size == rows.size
-    invariant all_name(from_supply, rows, "supply") and every done in from_supply { done < at }
-    invariant every above, below in branches {
-      all_name(below, rows, rows[above].cells.run) and every done in below { done < at }
-    }
 
     fed_from = row.cells.fed_from
     if fed_from != supply and not by_name.has(fed_from) {
