@@ -154,42 +154,43 @@ your table won't do:
 A cable that isn't derated still has any factor above 1 that it gets for cold surroundings.
 
 ## What's proved and what's tested
-The proofs start from the rows of your files, once the CSV has been split into cells and the cells
-read as names and numbers. They end at the text of the schedule's cells for capacity and drop. That
-the other cells, **including the size and the breaker,** show what was checked is only tested.
+The proofs start from the rows of your files, and end at the schedule that's about to be printed.
+These steps at either end are only tested, so a slip there could get past every rule below:
+- Taking the right files and options, splitting the CSV into rows and cells, and reading each cell as a
+  name, a number or a blank.
+- Printing what was checked, **including the size, the breaker and the load.** Only the figures for
+  capacity and drop are proved.
 
 **Proved,** for any files that are accepted:
 - Each run has the figures and restrictions of its row and the feeder that its row names, and no row
   is left out or used twice. No two rows name the same run.
-- A load that you write is that run's load. A blank one is exactly the sum of the loads of the runs fed
-  directly from it, and there's at least one such run.
+- A load that you write is that run's load, even if its branches draw more. A blank one is exactly the
+  sum of the loads of the runs fed directly from it, and there's at least one such run.
 - The cables, factors and breakers are exactly those that the rows give.
 - Every row of factors is for `*`, or for a method that cables.csv or a run has.
 - Two breakers count as coordinating exactly if a row has their two names, that way round.
 - No pair has a downstream breaker that's rated higher than its upstream one, so no schedule has a
   breaker rated higher than the one above it.
-- A factor's lookup comes up empty exactly if no row covers the run, or a blank one does. It reports
-  a conflict only if the table doesn't give the run one factor alone.
+- A factor counts as missing if no row covers the run, or a blank one does. Otherwise it's the factor
+  that all the rows that cover the run agree on, or a conflict if they differ.
 - The limit is exactly the volts given, or that percentage of `--voltage`. It's accepted exactly if
   it has its unit and is in range, and for a percentage, has a voltage.
-- In the schedule's rows, a capacity is at most the true one, by less than 0.01 A, and a drop is at
-  least the true one, by less than 1 mV.
+- In the schedule's rows, a capacity is rounded down to 0.01 A, and a drop is rounded up to 1 mV.
 
-**Checked on every run of the program,** by a check that is proved to accept a schedule exactly when
-all of this holds:
-- Every run has a cable that the table lists for its method, and the only two factors that the tables
-  give it. No row of cables.csv for that method has a blank at a size that the run allows, and nor has
-  any row of factors that covers the run.
-- Every run has a size and a breaker that it allows. That excuses it from none of the other rules.
-- Every breaker is rated for at least its load, and at most its cable's capacity after both factors.
+**Checked before any schedule is printed.** The check is proved to pass exactly when all of this holds
+for your tables, restrictions and loads, whether written or added up:
+- Every run has a cable that cables.csv lists for its method. No row for that method has a blank at a
+  size that the run allows.
+- Every run has the one heat factor and the one grouping factor that the tables give it. No row that
+  covers the run gives another, or a blank.
+- Every run has a size and a breaker that its row allows. That excuses it from none of the other rules.
+- Every breaker is in breakers.csv, and is rated for at least its load, and at most its cable's
+  capacity after both factors.
 - Every breaker is listed as coordinating with the one above it.
 - The drop from the supply to the end of every run is within the limit.
 
-It's proved that a `Schedule`, which is what gets printed, can't exist otherwise, and that the cable,
-breaker, pair and factors of each of its lines are rows of the files. It's also proved that each
-line's size and breaker meet the four optional cells in that run's row, and that its breaker is rated
-for the load in that row, or for the sum if it's blank. The search isn't proved: if it ever proposed a
-bad schedule, the program would crash and print none.
+The search for cables and breakers isn't proved. If it ever proposed a schedule that broke one of these
+rules, the program would crash and print none.
 
 **Only tested, against a model** that tries every combination on thousands of buildings of up to five
 runs. They have two methods, fractions, shuffled rows, blank cells, missing or conflicting factors,
@@ -208,6 +209,5 @@ blames the load or the breaker rating only if the smaller cable is refused witho
 
 **Only tested, by examples:** splitting the CSV and reading its cells, including a list of breakers,
 refusing mistakes such as a repeated size or a sum that's too large, the table's layout and last line,
-the wording of problems, the warning and the exit codes. That the command hands each file and option to
-the right reader is only tested too.
+the wording of problems, the warning and the exit codes.
 A script checks schedules of 50,000 runs, which take about a second each, and two refusals of that size.
