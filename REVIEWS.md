@@ -47,3 +47,48 @@ fixed at 1.5 mm² gets 6 mm², and no refusal. And `Conduit` on the 2.5 mm² row
 `conduit` run on 4 mm².
 
 NOTES.md's open question stands: a blank load on a run that feeds nothing is refused, which is the safe side.
+
+## 2027-01-06, at b440d46 (a second look)
+**One minor bug, in a message. No unsafe schedule and no false refusal found.**
+
+What I tried, all through the built program, and chosen because the review above didn't:
+- 1,500 random buildings of 8 to 80 runs, with restrictions and tables in which larger isn't better.
+  All 883 refusals for coordination matched a model of NOTES.md's rules, word for word. All 600 schedules
+  kept their sizes, breakers and figures with the rows shuffled, and when fed back in as fixed sizes
+  and breakers.
+- Headers after blank lines, and headings that are quoted, empty or on several lines. Names in other
+  scripts or like formulas, odd lists of breakers, signs and fifth decimals, and each table's rows twice.
+- Options in any order, odd limits, voltages and paths, a closed output, and the program piped into itself.
+- 16,384 columns, a million empty rows, and 50,000 runs as a table, refused for coordination, or with
+  8,000 rows of factors (3 s at most). 20,000 runs in series took 21 s.
+
+### Bug (minor)
+**A mistake is put on the wrong line if a heading that's read ends in a line break,** as a stray
+Alt+Enter in a spreadsheet leaves it. With the example's tables and `--max-drop 9.2V`:
+
+    run,fed_from,length_m,"load_a
+    ",method,ambient_c,bundled_with
+    a,supply,5,19,conduit,30,0
+    b,supply,x,19,conduit,30,0
+
+It should say line 4, where the `x` is, as it does when the break is in an extra column's heading. It
+says `line 3: length_m: must be a number…`, and line 3 is a good row. The file is still refused.
+
+### For the owner to decide
+These are gaps that README.md or NOTES.md names. Each gives exit code 0 and no warning. They use the
+example's tables except as stated, `--max-drop 9.2V`, and unless stated, conduit at 30 °C, unbundled.
+
+5. **A slip in a table can undersize a cable, even where the rows around it show the slip.** With
+   `16.5` typed as `165` for 1.5 mm², a 28 A run of 5 m gets 1.5 mm² on B32, and not 6 mm². With `0.79`
+   typed as `1.79`, a 19 A run of 3 m at 45 °C gets 1.5 mm², and not 4 mm². Should a capacity that falls
+   with size, or a factor that rises with heat, get a warning?
+6. **Nothing says when a schedule may not use the least copper.** Add the pair `B6,B6`. Take a 100 A main
+   of 48 m, fixed at 25 mm², that feeds 100 runs of 2 m in series with loads of 5, 4.95 … 0.05 A, all
+   clipped. Those runs get 5,788 mm²·m. Fixing the first 32 at 35 mm², the next 38 at 25 and the rest at
+   16 is accepted, and uses 5,100. With 200 in series, sizes up to 630 mm² and a fixed feeder that took
+   85% of the limit, they got 2.4 times what a greedy choice used. That's more than README.md's trials
+   suggest, though up to 50 in series were within 6% of the greedy choice. Should it say when it approximates?
+7. **A feeder's lowest breaker can cost its branches dearly.** With only the pairs `C40,B32` and `C50,B6`,
+   a 35 A feeder of 5 m gets C40, and its 5 A branch of 20 m gets B32 and 6 mm². C50 would leave the
+   feeder at 10 mm², and allow B6 and 1.5 mm². Listing B6 in `allowed_breakers` gets that, but nothing
+   hints at it.
