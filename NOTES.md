@@ -1,10 +1,5 @@
 # Notes
 
-## Open question
-- Should a blank load on a run that feeds nothing count as 0? The sum of no branches is 0, but a
-  forgotten load would then undersize that circuit and every feeder that's added up from it, against
-  rule 5. So it's still a mistake in the file (exit 2), and names the run. Write 0 for a spare.
-
 ## Rules that must always hold
 1. No breaker is rated below the load of its run.
 2. No breaker is rated above what its cable can carry after both heat and bundling.
@@ -28,6 +23,8 @@
 - Several runs may be fed from the supply, and their breakers have nothing above to coordinate with.
   To coordinate with a main breaker, give it a run of length 0.
 - A length or a load may be 0.
+- A file's last line needs no line ending, so a file that's cut short inside its last cell is read as
+  it stands, with no warning.
 - A sum above 1,000,000 A is the same mistake as that figure written in, on the first such line of the
   file. The message goes on to give the run and the sum.
 - Blank loads are looked at once the runs form a tree. The first on a run that feeds nothing is
@@ -57,7 +54,7 @@
 - Since drops are rounded up, one may print just above a limit that has more than three decimals.
 - "Voltage drop to" names the outlet with the most drop at or below the run, and the first in a tie.
 - A feeder with less load than one of its branches gets a warning, and is still sized as given.
-  One that's only below their sum gets none, since only the engineer knows the diversity.
+  One that's only below their sum, however far, gets none, since only the engineer knows the diversity.
 - Problems come in three rounds: what each run lacks on its own, then coordination, then voltage
   drop. The first round that has any reports them together. A mistake in a file is reported alone.
 - For coordination, the feeder is named, with each branch that rules out all of its breakers. The

@@ -34,19 +34,20 @@ the example's tables, with `--max-drop 9.2V`.
 2. **A written load may be any distance below its branches' sum,** if no one branch is above it. A board
    written as 20 A over ten circuits of 16 A is sized for 20 A, and so is the blank main above it. The
    ticket asks that it stand, but a load that's out of date looks just like diversity. Should the sum
-   be shown anywhere?
+   be shown anywhere? **Closed: stays as built.**
 3. **An option that's given twice takes the later value.** `--max-drop 9V --max-drop 90V` sizes for
    90 V. The table's last line gives the limit, but `--csv` doesn't. Should it be a mistake?
 4. **A file that's cut short in the last cell of a row is still valid CSV.** With `load_a` as the last
    column, `28` cut to `2` gets 1.5 mm² and B6, and its blank feeder is added up to 2 A. Should a last
-   line with no line ending get a warning?
+   line with no line ending get a warning? **Closed: stays as built.**
 
 Two gaps that the owner has already settled behave as documented. The heading `fixed_size_mm²` restricts
 nothing, and nor does `fixed_size_mm2` with a no-break space after it: a 28 A run that was meant to be
 fixed at 1.5 mm² gets 6 mm², and no refusal. And `Conduit` on the 2.5 mm² row of cables.csv puts a 19 A
 `conduit` run on 4 mm².
 
-NOTES.md's open question stands: a blank load on a run that feeds nothing is refused, which is the safe side.
+A blank load on a run that feeds nothing is refused, which is the safe side. NOTES.md had that as an open
+question. **Closed: stays as built.**
 
 ## 2027-01-06, at b440d46 (a second look)
 **One minor bug, in a message. No unsafe schedule and no false refusal found.**
@@ -91,4 +92,4 @@ example's tables except as stated, `--max-drop 9.2V`, and unless stated, conduit
 7. **A feeder's lowest breaker can cost its branches dearly.** With only the pairs `C40,B32` and `C50,B6`,
    a 35 A feeder of 5 m gets C40, and its 5 A branch of 20 m gets B32 and 6 mm². C50 would leave the
    feeder at 10 mm², and allow B6 and 1.5 mm². Listing B6 in `allowed_breakers` gets that, but nothing
-   hints at it.
+   hints at it. **Closed: stays as built.**
