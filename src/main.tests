@@ -478,3 +478,79 @@ test "a blank load gives the same answer as its sum written in" (seed: Int) with
     expect added_up == run_command(arguments)
   })
 }
+
+const plant_tables = TableRows {
+  ..board_tables,
+  cables: board_tables.cables + "conduit,25,112,1.75\nconduit,35,138,1.25\nconduit,50,168,0.93\n",
+  breakers: board_tables.breakers + "M100,100\n",
+  coordination: board_tables.coordination + "M100,B6\nB6,B6\n",
+}
+
+fn warned(warnings: [Text], outcome: CommandResult) -> CommandResult {
+  lines = warnings.map(warning => "cable-schedule: warning: {warning}\n")
+  CommandResult { ..outcome, stderr: lines.join("") + outcome.stderr }
+}
+
+fn expect_with_tables(runs: [Str], rows: TableRows, expected: CommandResult) {
+  with_files(runs_sheet(runs), rows, () => {
+    expect run_command("{command} 9.2V --csv") == expected
+  })
+}
+
+test "a capacity that's out of order is used, with a warning" with scenarios {
+  rows = TableRows { ..plant_tables, cables: plant_tables.cables.replace("16.5", "165") }
+  expected = warned(
+    ["cables.csv, line 2: capacity_a is above that of the next larger size, on line 3"],
+    csv_schedule("a,supply,1.5,B32,28,32,165.00,4.060,smallest size\n"),
+  )
+  expect_with_tables(["a,supply,5,28,conduit,30,0"], rows, expected)
+}
+
+test "a drop that's out of order gets a warning past a blank, and with a refusal" with scenarios {
+  unused = "clipped,4,36,11\nclipped,2.5,,18\nclipped,1.5,19,2.9\n"
+  rows = TableRows { ..plant_tables, cables: plant_tables.cables + unused }
+  expected = warned(
+    ["cables.csv, line 13: mv_per_a_m is below that of the next larger size, on line 11"],
+    refusal(1, """
+      there is no schedule, because:
+        run a: temperature.csv has no factor for 60 °C by method conduit
+      """),
+  )
+  expect_with_tables(["a,supply,5,19,conduit,60,0"], rows, expected)
+}
+
+test "a factor that's out of order is used, with one warning" with scenarios {
+  temperature = "*,10,30,1\nconduit,31,35,0.94\nconduit,36,40,0.87\nconduit,41,45,1.79\n"
+  rows = TableRows { ..plant_tables, temperature }
+  expected = warned(
+    ["temperature.csv, line 5: factor is above that of a lower range, on line 2"],
+    csv_schedule("a,supply,1.5,B20,19,20,29.53,1.653,smallest size\n"),
+  )
+  expect_with_tables(["a,supply,3,19,conduit,45,0"], rows, expected)
+}
+
+test "rows that are out of order come by table and line, and not with a mistake" with scenarios {
+  rows = TableRows {
+    cables: "C,4,70,3\nB,4,30,11\nB,6,29,11\nC,2.5,71,18\nC,6,46,7\n",
+    temperature: "*,31,40,1.1\nB,0,30,1\nC,0,30,1\n",
+    grouping: "*,0,0,1\n*,1,1,0.08\nB,2,2,0.7\n",
+  }
+
+  warnings: List<Text> = [
+    "cables.csv, line 2: capacity_a is above that of the next larger size, on line 6",
+    "cables.csv, line 2: mv_per_a_m is below that of the next larger size, on line 6",
+    "cables.csv, line 3: capacity_a is above that of the next larger size, on line 4",
+    "cables.csv, line 5: capacity_a is above that of the next larger size, on line 2",
+    "temperature.csv, line 2: factor is above that of a lower range, on line 3",
+    "grouping.csv, line 4: factor is above that of a lower range, on line 3",
+    "run main has a load of 5 A, but its branch a alone draws 6 A",
+  ]
+  with_files(runs_sheet(["main,supply,1,5,C,30,0", "a,main,1,6,C,30,0"]), rows, () => {
+    outcome = run_command("{command} 5V")
+    expect outcome == warned(warnings, CommandResult { stdout: outcome.stdout })
+
+    write_file("t/coordination.csv", "upstream,downstream\nX,B6\n")
+    expect run_command("{command} 5V")
+      == refusal(2, "coordination.csv, line 2: there's no breaker called X")
+  })
+}
