@@ -191,6 +191,39 @@ pub fn Draft.careless(seed: Int) -> Draft {
   draft
 }
 
+// A building whose tables have more rows, which no run uses. They're drawn from so few figures that
+// ties, blanks, and ranges that touch or overlap are all common.
+pub fn Draft.jumbled(seed: Int) -> Draft {
+  var draft = Draft(seed)
+  var dice = Dice { rng: random.stream(seed, 5), has_fractions: false, has_gaps: true }
+  for method in ["A", "D", "*"] {
+    for size in cable_sizes {
+      capacity = dice.or_blank(one + dice.below(3))
+      millivolts = dice.or_blank(one + dice.below(3))
+      draft.cables.push(CableRow { method, size, capacity, millivolts })
+    }
+  }
+
+  Draft {
+    ..draft,
+    cables: dice.shuffled(draft.cables),
+    temperature: dice.shuffled(draft.temperature + dice.factors_from(-50 * one)),
+    grouping: dice.shuffled(draft.grouping + dice.factors_from(10)),
+  }
+}
+
+fn Dice.factors_from(edit self, start: Int) -> List<FactorRow> {
+  List.filled_by(@below(10), _ => {
+    low = start + @below(5)
+    FactorRow {
+      method: @one_of<Text>(["*", "A", "D"]),
+      low,
+      high: low + @below(3),
+      factor: @or_blank(one - @below(3)),
+    }
+  })
+}
+
 // Only a run can have method c, and only a cable can have method D.
 fn Dice.add_stray_factors(edit self, edit rows: List<FactorRow>) {
   for _ in 0..@below(3) {

@@ -58,19 +58,25 @@ test "names the runs and prints no schedule if a value is missing" with scenario
 }
 
 test "the command says what the model does" (seed: Int) with scenarios {
-  draft = each(Draft(seed), Draft.tangled(seed), Draft.careless(seed), Draft(seed).restricted(seed))
+  draft = each(
+    Draft(seed),
+    Draft.tangled(seed),
+    Draft.careless(seed),
+    Draft.jumbled(seed),
+    Draft(seed).restricted(seed),
+  )
   voltage = if draft.voltage is none { "" } else { " --voltage {written(draft.voltage)}" }
-  problems = model.problems_in(draft).map(problem => "  {problem.message()}\n")
+  problems = model.problems_in(draft).map(problem => "  {problem.message()}")
   with_files(draft.runs_file(), draft.table_rows(), () => {
     outcome = run_command("{command} {draft.limit_option()}{voltage} --csv")
     if model.mistake_in(draft) is some(mistake) {
       expect outcome == refusal(2, "{mistake.file}, line {mistake.line}: {mistake.message}")
     } else if problems.is_empty() {
-      expect outcome.exit_code == 0
+      expect outcome == warned(model.warnings_in(draft), CommandResult { stdout: outcome.stdout })
       model.check_printed(draft, outcome.stdout)
     } else {
-      expect outcome.exit_code == 1 and outcome.stdout == ""
-      expect outcome.stderr.ends_with("there is no schedule, because:\n{problems.join("")}")
+      refused = refusal(1, "there is no schedule, because:\n{problems.join("\n")}")
+      expect outcome == warned(model.warnings_in(draft), refused)
     }
   })
 }

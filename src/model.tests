@@ -121,6 +121,55 @@ fn upside_down_pair(draft: Draft) -> Mistake? {
   Mistake { file: "coordination.csv", line: at + 2, message }
 }
 
+// The files mustn't have a mistake.
+pub fn warnings_in(draft: Draft) -> List<Text> {
+  cable_warnings(draft.cables)
+    + factor_warnings("temperature.csv", draft.temperature)
+    + factor_warnings("grouping.csv", draft.grouping)
+    + runs_below(draft, "supply").filter_map(run => load_warning(draft, run))
+}
+
+fn cable_warnings(rows: [CableRow]) -> List<Text> {
+  var warnings = List<Text>()
+  for at, row in rows {
+    wire = wires_in([row]).first() else continue
+    larger = rows.filter(other => other.method == row.method and other.size > row.size)
+    next = wires_in(larger).min_by(other => other.size) else continue
+    next_at = rows.find_where(other => other.method == row.method and other.size == next.size)
+      else panic("it's from a row")
+    start = "cables.csv, line {at + 2}"
+    end = "that of the next larger size, on line {next_at + 2}"
+    if wire.capacity > next.capacity { warnings.push("{start}: capacity_a is above {end}") }
+    if wire.millivolts < next.millivolts { warnings.push("{start}: mv_per_a_m is below {end}") }
+  }
+
+  warnings
+}
+
+fn factor_warnings(file: Str, rows: [FactorRow]) -> List<Text> {
+  var warnings = List<Text>()
+  for at, row in rows {
+    factor = row.factor else continue
+    first = rows.find_where(other => {
+      named = Set.of([row.method, other.method].filter(method => method != "*"))
+      named.size <= 1 and other.high < row.low and other.factor is some(lower) and lower < factor
+    }) else continue
+
+    warnings.push(
+      "{file}, line {at + 2}: factor is above that of a lower range, on line {first + 2}"
+    )
+  }
+
+  warnings
+}
+
+fn load_warning(draft: Draft, feeder: RunRow) -> Text? {
+  heavier = draft.runs.filter(run => run.fed_from == feeder.name and run.load > feeder.load)
+  branch = try heavier.max_by(run => run.load)
+  "run {feeder.name} has a load of {written(feeder.load)} A, "
+    + "but its branch {branch.name} alone draws {written(branch.load)} A"
+}
+
 fn size_cells(run: RunRow) -> List<(Text, Positive)> {
   cells: List<(Text, Int?)> = if run.fixed_size is none {
     [("min_size_mm2", run.min_size), ("max_size_mm2", run.max_size)]
