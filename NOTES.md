@@ -17,6 +17,8 @@
 13. What I specify excuses no run from any rule on load, capacity, coordination or voltage drop.
 14. A load that's added up for me gives the same answer as if I had written that figure in.
 15. A load that I write is never changed.
+16. I'm warned of exactly the table rows that are out of order, and no warning changes a schedule or
+    an exit code.
 
 ## Other rules
 - Names of runs, breakers and methods are matched exactly, including case. Column names aren't.
@@ -47,7 +49,6 @@
 - Between breakers of the same rating, the first in breakers.csv that works is chosen.
 - A feeder takes the lowest breaker that works, even if that puts a 5 A branch on 32 A where another
   would allow 6 A.
-- A larger size needn't have more capacity or less drop. The table is taken at its word.
 - A column that's read may only appear once. Extra columns may share a name.
 - "Breaker raised to coordinate" is noted if the breaker is rated above the lowest allowed one that
   covers the load, unless the constraint is already "coordination".

@@ -66,6 +66,22 @@ Numbers have at most four decimal places. Sizes, currents, lengths and drops go 
 - A table may not be a link to a file outside its folder. That's one cause of "access is denied".
   The folder itself may be a link.
 
+## Slips in a table
+Your figures are always used as they stand. But a row that's out of order gets a warning, even if no run
+uses it. **A slip that keeps the order goes unnoticed.** Equal figures are fine, and rows with a blank
+are left out.
+
+    warning: cables.csv, line 11: capacity_a is above that of the next larger size, on line 12
+    warning: cables.csv, line 11: mv_per_a_m is below that of the next larger size, on line 12
+    warning: temperature.csv, line 5: factor is above that of a lower range, on line 2
+
+- A row of cables.csv is compared with the next larger size of its method.
+- A row of temperature.csv or grouping.csv is compared with each whose range is wholly lower, where the
+  methods match or either is `*`. It gets one warning, which gives the first line with a smaller factor.
+
+The slip may be on either line. These go to standard error before any warnings on loads: cables,
+temperature and then grouping, each by line. They come with a refusal too, but not with a mistake in a file.
+
 ## Leaving a load blank
 If a feeder's `load_a` is blank, its load is the sum of the loads of the runs fed directly from it, with
 nothing rounded. A branch that's blank too counts as its own sum, to any depth. You get the same
@@ -202,6 +218,7 @@ tightest limit that it can meet, and just under it.
 - A refusal names exactly the runs at fault, with the right reasons and figures.
 - Tables are refused for an unknown method or an upside-down pair only if they have one, and at the
   first such line.
+- The warnings are the right ones, in the right words and order, and change no schedule or exit code.
 
 **Only tested, on generated files:** that a blank load gives the same output, warnings and exit code as
 its sum written in, that extra columns and blank optional ones change nothing, and that "Decided by"
@@ -209,5 +226,5 @@ blames the load or the breaker rating only if the smaller cable is refused witho
 
 **Only tested, by examples:** splitting the CSV and reading its cells, including a list of breakers,
 refusing mistakes such as a repeated size or a sum that's too large, the table's layout and last line,
-the wording of problems, the warning and the exit codes.
+the wording of problems and the exit codes.
 A script checks schedules of 50,000 runs, which take about a second each, and two refusals of that size.

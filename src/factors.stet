@@ -5,11 +5,11 @@ import ./sheet { Name, Row, Sheet }
 import ./units { Factor, Number }
 
 // What a row has for its method if it applies to all of them.
-const every_method = "*"
+pub const every_method = "*"
 
 // A row's factor applies from `low` to `high`, including both. A blank one stands for a printed
 // table's dash: there's no factor in that range, whatever other rows give.
-pub data Band<T> { method: Name, low: T, high: T, factor: Factor? }
+pub data Band<T> { method: Name, low: T, high: T, factor: Factor?, line: Int }
 
 pub type Lookup = found(Factor) | missing | conflicting
 
@@ -62,7 +62,7 @@ pub data GroupingCells { method: Name, from_bundled: Size, to_bundled: Size, fac
 TemperatureCells is csv.Csv
 GroupingCells is csv.Csv
 
-// There's a band exactly where the file has a row, and it has that row's cells.
+// There's a band exactly where the file has a row, and it has that row's cells and line.
 pub spec fn has_heat_bands_of(bands: [Band<Number>], rows: [Row<TemperatureCells>]) -> Bool {
   every band: Band<Number> {
     bands.has(band) == any row in rows {
@@ -70,6 +70,7 @@ pub spec fn has_heat_bands_of(bands: [Band<Number>], rows: [Row<TemperatureCells
         and row.cells.from_c == band.low
         and row.cells.to_c == band.high
         and row.cells.factor == band.factor
+        and row.line == band.line
     }
   }
 }
@@ -81,6 +82,7 @@ pub spec fn has_grouping_bands_of(bands: [Band<Int>], rows: [Row<GroupingCells>]
         and row.cells.from_bundled == band.low
         and row.cells.to_bundled == band.high
         and row.cells.factor == band.factor
+        and row.line == band.line
     }
   }
 }
@@ -113,6 +115,7 @@ pub fn read_temperature(file: Sheet, methods: Set<Text>) -> List<Band<Number>> {
       low: cells.from_c,
       high: cells.to_c,
       factor: cells.factor,
+      line: row.line,
     })
   }
 
@@ -143,6 +146,7 @@ pub fn read_grouping(file: Sheet, methods: Set<Text>) -> List<Band<Int>> {
       low: cells.from_bundled,
       high: cells.to_bundled,
       factor: cells.factor,
+      line: row.line,
     })
   }
 

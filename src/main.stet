@@ -7,6 +7,7 @@ import ./report
 import ./schedule { Job }
 import ./sheet { Mistake, Sheet }
 import ./sizing
+import ./slips
 import ./tables { Sheets }
 import ./units { Femtovolts, Positive }
 import ./wiring
@@ -77,7 +78,9 @@ fn main() -> u8 {
     }
   }
 
-  for warning in job.wiring.warnings() { io.print_error("{program}: warning: {warning}") }
+  for warning in slips.warnings(job.tables) + job.wiring.warnings() {
+    io.print_error("{program}: warning: {warning}")
+  }
 
   sized = sizing.size(job) catch Unsolvable(unsolvable) {
     lines = unsolvable.problems.map(problem => "  {problem.message()}")

@@ -10,6 +10,7 @@ import ./report
 import ./schedule { Job }
 import ./sheet { Mistake }
 import ./sizing
+import ./slips
 import ./tables { Blank, Cable }
 import ./units { Number, Positive }
 
@@ -686,6 +687,21 @@ test "refuses the first slip in the tables, and accepts tables that have none" {
     "coordination.csv: downstream breaker",
   ] {
     expect answers.count(answer => answer.starts_with(words)) >= 20
+  }
+}
+
+test "warns of exactly the rows that are out of order" {
+  var warnings = List<Text>()
+  for seed in 0..2000 {
+    draft = Draft.jumbled(seed)
+    job = draft.job()
+    found = slips.warnings(job.tables)
+    expect found + job.wiring.warnings() == warnings_in(draft)
+    warnings += found
+  }
+
+  for words in ["capacity_a", "mv_per_a_m", "temperature.csv", "grouping.csv"] {
+    expect warnings.count(warning => warning.contains(words)) >= 1000
   }
 }
 

@@ -60,6 +60,7 @@ pub proof fn lines_are_from_the_files(schedule: Schedule, sheets: Sheets, at: Si
       low: row.cells.from_c,
       high: row.cells.to_c,
       factor: row.cells.factor,
+      line: row.line,
     })
   }
 
@@ -78,6 +79,7 @@ pub proof fn lines_are_from_the_files(schedule: Schedule, sheets: Sheets, at: Si
       low: row.cells.from_bundled,
       high: row.cells.to_bundled,
       factor: row.cells.factor,
+      line: row.line,
     })
   }
 }

@@ -5,8 +5,8 @@ import ./sheet { Name, Row, Sheet }
 import ./units { Number, Positive }
 import ./wiring { Run }
 
-// One conductor size, as installed by one method.
-pub data Cable { size: Positive, capacity: Positive, mv_per_amp_metre: Positive }
+// One conductor size, as installed by one method, and its line in cables.csv.
+pub data Cable { size: Positive, capacity: Positive, mv_per_amp_metre: Positive, line: Int }
 
 // A cell that was left empty in the table of cables.
 pub data Blank { size: Positive, column: Text }
@@ -58,7 +58,9 @@ BreakerCells is csv.Csv
 PairCells is csv.Csv
 
 pub spec fn lists_cable(rows: [Row<CableCells>], method: Str, cable: Cable) -> Bool {
-  any row in rows { is_row_for(row.cells, method, cable) }
+  any row in rows {
+    row.line == cable.line and is_row_for(row.cells, method, cable)
+  }
 }
 
 spec fn is_row_for(cells: CableCells, method: Str, cable: Cable) -> Bool {
@@ -210,7 +212,8 @@ fn read_cables(file: Sheet) -> (Map<Text, List<Cable>>, Map<Text, List<Blank>>) 
     }
 
     if (row.cells.capacity_a, row.cells.mv_per_a_m) is (some(capacity), some(mv_per_amp_metre)) {
-      cables.get_or_insert(method, []).push(Cable { size, capacity, mv_per_amp_metre })
+      cable = Cable { size, capacity, mv_per_amp_metre, line: row.line }
+      cables.get_or_insert(method, []).push(cable)
     } else {
       column = if row.cells.capacity_a is none { "capacity_a" } else { "mv_per_a_m" }
       blanks.get_or_insert(method, []).push(Blank { size, column })

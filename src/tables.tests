@@ -8,8 +8,8 @@ fn mistake_in(rows: TableRows) -> Text {
 test "cables are sorted by size, within their method" {
   tables = TableRows { cables: "C,10,63,4.4\nB,4,32,11\nC,2.5,27,18\n" }.read()
   expect tables.cables_for("C") == [
-    Cable { size: 2.5, capacity: 27, mv_per_amp_metre: 18 },
-    Cable { size: 10, capacity: 63, mv_per_amp_metre: 4.4 },
+    Cable { size: 2.5, capacity: 27, mv_per_amp_metre: 18, line: 4 },
+    Cable { size: 10, capacity: 63, mv_per_amp_metre: 4.4, line: 2 },
   ]
   expect tables.cables_for("B").size == 1 and tables.cables_for("c").is_empty()
 }
