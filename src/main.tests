@@ -560,3 +560,35 @@ test "rows that are out of order come by table and line, and not with a mistake"
       == refusal(2, "coordination.csv, line 2: there's no breaker called X")
   })
 }
+
+// A blank feeder and its two branches, which have these notes.
+fn expect_with_notes(first: Str, second: Str, expected: CommandResult) {
+  text = """
+    run,fed_from,length_m,load_a,method,ambient_c,bundled_with,note
+    m,supply,5,,conduit,30,0,PVC
+    a,m,5,19,conduit,30,0,{first}
+    b,m,5,28,conduit,30,0,{second}
+
+    """
+  expect_with_file(text, expected)
+}
+
+fn expect_with_file(text: Str, expected: CommandResult) {
+  with_files(Sheet { name: "runs.csv", text }, plant_tables, () => {
+    expect run_command("{command} 9.2V --csv") == expected
+  })
+}
+
+test "two ditto marks are a mistake, and don't swallow a run" with scenarios {
+  expected = refusal(2, "runs.csv, line 3: a quoted cell seems to hold a whole row")
+  expect_with_notes(`"`, `"`, expected)
+}
+
+test "a note may have a line break or a row's worth of commas" with scenarios {
+  expect_with_notes("\"rooms 1,2,3,4\nand 5,6,7,8\"", `"rooms 1,2,3,4,5,6,7,8,9"`, csv_schedule("""
+    m,supply,16,C63,47,63,69.00,0.658,breaker rating
+    a,m,2.5,B20,19,20,23.00,2.368,load
+    b,m,6,B32,28,32,38.00,1.680,breaker rating
+
+    """))
+}
