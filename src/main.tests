@@ -109,14 +109,17 @@ test "says where the input is wrong" with scenarios {
   })
 }
 
+const file_names: [Str] = [
+  "runs", "t/cables", "t/temperature", "t/grouping", "t/breakers", "t/coordination",
+]
+
 // Changes one byte of one file, or truncates the file there.
 test "damaged input gives a schedule or a reason, and never both" (
   file: u8,
   position: u16,
   new_byte: u8?,
 ) with scenarios {
-  names = ["runs", "t/cables", "t/temperature", "t/grouping", "t/breakers", "t/coordination"]
-  path = "{names[Int(file) % names.size]}.csv"
+  path = "{file_names[Int(file) % file_names.size]}.csv"
   with_house(() => {
     var bytes = scenarios.read_file_bytes(path) else panic("it was written")
     index = Int(position) % bytes.size
@@ -591,4 +594,22 @@ test "a note may have a line break or a row's worth of commas" with scenarios {
     b,m,6,B32,28,32,38.00,1.680,breaker rating
 
     """))
+}
+
+test "ditto marks on any two lines of any file are a mistake on the first" with scenarios {
+  path = "{file_names[each(0..file_names.size)]}.csv"
+  with_house(() => {
+    sound = scenarios.read_file(path) else panic("it was written")
+    lines = sound.lines()
+    for second in 1..lines.size {
+      for first in 0..second {
+        var noted = lines.map(line => "{line},")
+        for at in [first, second] { noted[at] += `"` }
+        write_file(path, noted.join("\n"))
+        place = "{path.trim_prefix("t/")}, line {first + 1}"
+        expect run_command("{command} 5V")
+          == refusal(2, "{place}: a quoted cell seems to hold a whole row")
+      }
+    }
+  })
 }

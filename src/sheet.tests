@@ -45,6 +45,35 @@ test "extra columns change nothing, whatever they hold and wherever they are" (
     == [Row { line: top.count("\n") + 1, cells: Sample { name: "a", amps: 1.5 } }]
 }
 
+// The marks are typed as they are, in any of the extra cells of the header and three rows.
+test "wherever there are ditto marks, every row is read or the file is refused" {
+  columns = each<List<Str>>(["", "name", "", "amps", ""], ["name", "amps", "", ""])
+  ending = each("\n", "\r\n", "\r", "\n\n")
+  for pattern in 0..2.pow(4 * (columns.size - 2)) {
+    var text = "", marks = pattern
+    for row in 0..4 {
+      var cells = List<Text>()
+      for column in columns {
+        if column.is_empty() {
+          cells.push(if marks % 2 == 1 { `"` } else { "note" })
+          marks /= 2
+        } else {
+          cells.push(if row == 0 { column } else { "{row}" })
+        }
+      }
+
+      text += cells.join(",") + if row == 2 { ending } else { "\n" }
+    }
+
+    rows = samples(text) catch _ {
+      expect pattern != 0 or ending == "\r"
+      continue
+    }
+
+    expect rows.map(row => row.cells.name).join(" ") == "1 2 3"
+  }
+}
+
 test "a mistake has its file, line and column" {
   expect mistake_in("") == "a.csv:1: there's no column called name"
   expect mistake_in("name\n") == "a.csv:1: there's no column called amps"
