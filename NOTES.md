@@ -1,5 +1,13 @@
 # Notes
 
+## Open questions
+- Should ditto marks in several columns be refused, though no one cell has a row's commas? With three
+  columns of notes, `x,",z` above `",","` loses the second row in two cells, against rule 17. So the
+  cells of a row that both begin and end with a comma or a line break are also counted as one cell.
+- Should a ditto mark in the header be refused if it's closed in an earlier column of the next line, and
+  every later line is joined to another in the same way? Rows are then lost, against rule 17.
+  But that's also a sound table with more columns and short notes of two lines, so it's read as one.
+
 ## Rules that must always hold
 1. No breaker is rated below the load of its run.
 2. No breaker is rated above what its cable can carry after both heat and bundling.
@@ -19,6 +27,7 @@
 15. A load that I write is never changed.
 16. I'm warned of exactly the table rows that are out of order, and no warning changes a schedule or
     an exit code.
+17. No row of my files is silently lost inside another row's cell.
 
 ## Other rules
 - Names of runs, breakers and methods are matched exactly, including case. Column names aren't.
@@ -49,6 +58,7 @@
 - Between breakers of the same rating, the first in breakers.csv that works is chosen.
 - A feeder takes the lowest breaker that works, even if that puts a 5 A branch on 32 A where another
   would allow 6 A.
+- A carriage return by itself counts as a line break in a cell that seems to hold a whole row.
 - A column that's read may only appear once. Extra columns may share a name.
 - "Breaker raised to coordinate" is noted if the breaker is rated above the lowest allowed one that
   covers the load, unless the constraint is already "coordination".

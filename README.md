@@ -63,6 +63,9 @@ Numbers have at most four decimal places. Sizes, currents, lengths and drops go 
 - Two breakers coordinate only if that very pair is listed. A pair whose downstream breaker is rated
   higher is a mistake, even if no run would use it. Equal ratings are allowed, and so is a breaker
   paired with itself.
+- Two `"` typed as ditto marks quote everything between them, which would lose a row. So in any file, a
+  cell or heading is a mistake if it holds a line break, and at least as many commas as separate the
+  header's columns. **A real note of that shape is refused too.**
 - A table may not be a link to a file outside its folder. That's one cause of "access is denied".
   The folder itself may be a link.
 
@@ -220,9 +223,12 @@ tightest limit that it can meet, and just under it.
   first such line.
 - The warnings are the right ones, in the right words and order, and change no schedule or exit code.
 
-**Only tested, on generated files:** that a blank load gives the same output, warnings and exit code as
-its sum written in, that extra columns and blank optional ones change nothing, and that "Decided by"
-blames the load or the breaker rating only if the smaller cable is refused without derating too.
+**Only tested, on generated files:**
+- A blank load gives the same output, warnings and exit code as its sum written in.
+- Blank optional columns change nothing, and nor do extra ones, unless they seem to hold a row.
+- "Decided by" blames the load or the breaker rating only if the smaller cable is refused without
+  derating too.
+- Ditto marks lose no row, except where they turn the whole file into a wider table (see NOTES.md).
 
 **Only tested, by examples:** splitting the CSV and reading its cells, including a list of breakers,
 refusing mistakes such as a repeated size or a sum that's too large, the table's layout and last line,

@@ -53,6 +53,8 @@ fn decode_rows<T: csv.Csv + Owned>(sheet: Sheet, optional: [Str]) -> List<Row<T>
   var reader = csv.named_reader(text, ',')
   var rows = List<Row<T>>()
   while reader.next() {
+    check_no_row_is_quoted(sheet, reader, reader.names.size)
+
     // Spreadsheets write an empty row as a line of commas.
     if reader.row.all(cell => cell.is_blank()) { continue }
     cells = reader.decode<T>(csv.RecordOptions { allow_missing: optional, trim_cells: true })
@@ -62,12 +64,32 @@ fn decode_rows<T: csv.Csv + Owned>(sheet: Sheet, optional: [Str]) -> List<Row<T>
   rows
 }
 
+// Two stray quotes, such as ditto marks, make one cell of everything between them. More marks can
+// share a row out among several such cells, so those are also taken together.
+fn check_no_row_is_quoted(sheet: Sheet, reader: csv.Reader, column_count: Size) {
+  between_marks = reader.row.filter(cell => is_between_ditto_marks(cell)).join("")
+  if reader.row.any(cell => holds_a_row(cell, column_count))
+      or holds_a_row(between_marks, column_count) {
+    fail sheet.mistake(reader.line, "a quoted cell seems to hold a whole row")
+  }
+}
+
+fn holds_a_row(text: Str, column_count: Size) -> Bool {
+  (text.has('\n') or text.has('\r')) and text.count(",") >= column_count - 1
+}
+
+// A ditto mark stands alone in its column, so it has a comma or a line break on each side.
+fn is_between_ditto_marks(cell: [u8]) -> Bool {
+  [cell.first(), cell.last()].all(end => end is some(',' | '\n' | '\r'))
+}
+
 // Spells the headings of `columns` as the record does. The library refuses any heading that's
 // repeated, so each of the others gets its position in front. They keep their line breaks, and so
 // every row keeps its line number.
 fn with_plain_header(sheet: Sheet, columns: [Text], optional: [Str]) -> Text {
   var header = csv.reader(sheet.text, ',')
   _ = header.next()
+  check_no_row_is_quoted(sheet, header, header.row.size)
   names = header.row.map(heading => heading.trim().lower_ascii())
   for column in columns {
     if not names.has(column) and not optional.has(column) {

@@ -25,7 +25,7 @@ data Extra { position: u8, heading: Text, stock_heading: u8, cell: Text }
 
 const stock_headings: List<Text> = ["note", " Note", "", " ", "unit\r\n(SI)", "a \"b\", c", "1"]
 
-test "extra columns change nothing, whatever they hold and wherever they are" (
+test "extra columns change nothing, wherever they are, unless they seem to hold a row" (
   extras: List<Extra>,
   has_byte_order_mark: Bool,
 ) {
@@ -37,12 +37,49 @@ test "extra columns change nothing, whatever they hold and wherever they are" (
     cells.insert(at, extra.cell)
   }
 
+  // Generated text seldom has a line break and several commas.
+  if each<(Str, Str)?>(none, ("a,b\nc,d,e", ""), ("", "a,b\nc,d,e")) is some((heading, cell)) {
+    header.push(heading)
+    cells.push(cell)
+  }
+
   var writer = csv.Writer.for_programs(',')
   writer.write_row(header)
   top = (if has_byte_order_mark { "\u{feff}" } else { "" }) + writer.take_text()
   writer.write_row(cells)
-  expect samples(top + writer.take_text())
-    == [Row { line: top.count("\n") + 1, cells: Sample { name: "a", amps: 1.5 } }]
+  text = top + writer.take_text()
+  line = top.count("\n") + 1
+  if seems_to_hold_a_row(header) {
+    expect mistake_in(text) == "a.csv:1: {whole_row}"
+  } else if seems_to_hold_a_row(cells) {
+    expect mistake_in(text) == "a.csv:{line}: {whole_row}"
+  } else {
+    expect samples(text) == [Row { line, cells: Sample { name: "a", amps: 1.5 } }]
+  }
+}
+
+const whole_row = "a quoted cell seems to hold a whole row"
+
+fn seems_to_hold_a_row(cells: [Text]) -> Bool {
+  ends = [",", "\n", "\r"]
+  dittoed = cells.filter(
+    cell => ends.any(end => cell.starts_with(end)) and ends.any(end => cell.ends_with(end))
+  )
+  (cells + [dittoed.join("")]).any(text => {
+    text.replace("\r", "\n").contains("\n") and text.split(',').count() >= cells.size
+  })
+}
+
+test "a cell or a heading is refused for a line break together with a row's commas" {
+  cell = each(",\n,", "a,b,c\r\n", "\ra,b,c,d")
+  expect mistake_in("name,amps,note\n\na,1,\"{cell}\"\n") == "a.csv:3: {whole_row}"
+  expect mistake_in("\nname,amps,\"{cell}\"\n") == "a.csv:2: {whole_row}"
+  expect mistake_in("name,amps,note\na,1,\"{each("a,\nb", "a,b,c,d")}\"\n") == "none"
+}
+
+test "the commas between ditto marks count together, and those of ordinary notes don't" {
+  expect mistake_in("name,amps,x,y,z\na,1,x,\",z\nb,2,\",\",\"\n") == "a.csv:2: {whole_row}"
+  expect mistake_in("name,amps,x,y\na,1,\"1,2,\n3\",\"4,5,\n6\"\n") == "none"
 }
 
 // The marks are typed as they are, in any of the extra cells of the header and three rows.
@@ -70,7 +107,18 @@ test "wherever there are ditto marks, every row is read or the file is refused" 
       continue
     }
 
-    expect rows.map(row => row.cells.name).join(" ") == "1 2 3"
+    // Marks that join every line to a neighbour, the header too, can make a sound but wider table.
+    // Its header takes in either the first row or all three.
+    joined = csv.rows(text, ',')
+    names = if joined[0].size <= columns.size {
+      "1 2 3"
+    } else if joined.size == 1 {
+      ""
+    } else {
+      "2"
+    }
+
+    expect rows.map(row => row.cells.name).join(" ") == names
   }
 }
 
