@@ -613,3 +613,28 @@ test "ditto marks on any two lines of any file are a mistake on the first" with 
     }
   })
 }
+
+test "an option with a value can't be given twice, even if the values agree" with scenarios {
+  (option, value) = each(
+    ("--max-drop", "90V"),
+    ("--max-drop", "9.2V"),
+    ("--voltage", "400"),
+    ("--voltage", "230"),
+    ("--tables", "u"),
+    ("--tables", "t"),
+  )
+  again = "{option}{each(" ", "=")}{value}"
+  once = "{command} 9.2V --voltage 230 --csv"
+  with_house(() => {
+    for outcome in [run_command("{once} {again}"), run_command("{again} {once}")] {
+      expect outcome.exit_code == 2 and outcome.stdout == ""
+      expect outcome.stderr.contains("{option} was given twice")
+    }
+  })
+}
+
+test "--csv may be given twice" with scenarios {
+  with_house(() => {
+    expect run_command("{command} 5V --csv --csv") == run_command("{command} 5V --csv")
+  })
+}
