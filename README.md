@@ -22,6 +22,7 @@ allowing for heat, grouping, breaker coordination and the voltage drop along eac
 The example's tables only show the format. Don't design from them.
 
 The limit can also be in volts, as in `--max-drop 9.2V`, and `--csv` prints the schedule as CSV.
+Giving `--max-drop`, `--voltage` or `--tables` twice is a mistake, even if the values agree.
 Capacity is after both deratings, and is rounded down. Total drop is from the supply to the run's far
 end, and is rounded up. The sizing itself rounds nothing.
 

@@ -66,7 +66,7 @@ fn stop(exit: Exit, message: Str) -> u8 {
 }
 
 fn main() -> u8 {
-  options = cli.read<Options>(program) catch e { return cli.report(e) }
+  options = cli.read<Options>(program, reject_repeats: true) catch e { return cli.report(e) }
   max_drop = limit.read(options.max_drop, options.voltage) catch e {
     return cli.report(cli.invalid(program, e.message))
   }
