@@ -1,8 +1,9 @@
 import random
 import ./breakers
 import ./candidates { for_each_run }
-import ./samples { TableRows, job }
+import ./samples { TableRows, job, restricted_job }
 import ./schedule { Line, certify }
+import ./units { Number }
 
 // Returns the cables' sizes, or else the problems.
 fn outcome(given: Job) -> Text {
@@ -63,7 +64,7 @@ test "up to 500 combinations, the cables are the same as with no thinning" {
   runs = ["top,supply,60,16,C,30,0"]
     + List.filled_by(99, at => "r{at},top,{10 + at}.{at},{1 + at % 16},C,30,0")
   for tenths in 80..600 {
-    given = job(runs.map(run => run[..]), units.Number.units(tenths * 1000), rows)
+    given = job(runs.map(run => run[..]), Number.units(tenths * 1000), rows)
     ratings = given.wiring.runs.map(_ => given.tables.breakers[0].rating)
     found = for_each_run(given)
     expect choose(given, found, ratings) == choose(given, found, ratings, detail: 1_000_000)
@@ -92,4 +93,33 @@ test "after heavy thinning of a deep tree, no cable can be made smaller" {
       expect certify(given, shrunk) is none
     }
   }
+}
+
+// The copper in all the runs but the first, in mm²·m.
+fn copper_below_main(given: Job, detail: Size = usual_detail) -> Number {
+  found = for_each_run(given)
+  ratings = breakers.choose(given, found).map(breaker => given.tables.breakers[breaker].rating)
+  chosen = choose(given, found, ratings, detail)
+  copper =
+    List.filled_by(chosen.size, at => chosen[at].size.units * given.wiring.runs[at].length.units)
+  Number.units(copper[1..].sum() / 10_000)
+}
+
+const installed_tables = TableRows {
+  cables: "C,1.5,19,29\nC,2.5,27,18\nC,4,36,11\nC,6,46,7.3\nC,10,63,4.4\nC,16,85,2.8\n"
+    + "C,25,112,1.75\nC,35,138,1.25\nC,50,168,0.93\n",
+  breakers: "B6,6\nM100,100\n",
+  coordination: "M100,B6\nB6,B6\n",
+}
+
+test "100 runs in series get the least copper, below a fixed main that drops 8.4 V of 9.2 V" {
+  chain =
+    List.filled_by(100, at => "r{at + 1},r{at},2,{Number.units(50_000 - 500 * at)},C,30,0,,,,")
+  (length, volts) = each<(Int, Positive)>((0, 0.8), (48, 9.2))
+  given = restricted_job(
+    ["r0,supply,{length},100,C,30,0,25,,,", chain.join("\n")],
+    volts,
+    installed_tables,
+  )
+  expect copper_below_main(given) == 4998
 }

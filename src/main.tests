@@ -638,3 +638,40 @@ test "--csv may be given twice" with scenarios {
     expect run_command("{command} 5V --csv --csv") == run_command("{command} 5V --csv")
   })
 }
+
+test "runs below a fixed main that takes most of the limit get the least copper" with scenarios {
+  chain = List.filled_by(20, at => {
+    fed_from = if at == 0 { "main" } else { "r{at}" }
+    "r{at + 1},{fed_from},10,{written(50_000 - 2500 * at)},conduit,30,0,,,,"
+  })
+
+  expected = csv_schedule("""
+    main,supply,25,M100,100,100,112.00,8.400,fixed size
+    r1,main,35,B6,5,6,138.00,8.463,voltage drop to r20
+    r2,r1,35,B6,4.75,6,138.00,8.522,voltage drop to r20
+    r3,r2,35,B6,4.5,6,138.00,8.579,voltage drop to r20
+    r4,r3,35,B6,4.25,6,138.00,8.632,voltage drop to r20
+    r5,r4,35,B6,4,6,138.00,8.682,voltage drop to r20
+    r6,r5,35,B6,3.75,6,138.00,8.729,voltage drop to r20
+    r7,r6,35,B6,3.5,6,138.00,8.772,voltage drop to r20
+    r8,r7,35,B6,3.25,6,138.00,8.813,voltage drop to r20
+    r9,r8,25,B6,3,6,112.00,8.865,voltage drop to r20
+    r10,r9,25,B6,2.75,6,112.00,8.914,voltage drop to r20
+    r11,r10,25,B6,2.5,6,112.00,8.957,voltage drop to r20
+    r12,r11,25,B6,2.25,6,112.00,8.997,voltage drop to r20
+    r13,r12,25,B6,2,6,112.00,9.032,voltage drop to r20
+    r14,r13,25,B6,1.75,6,112.00,9.062,voltage drop to r20
+    r15,r14,25,B6,1.5,6,112.00,9.089,voltage drop to r20
+    r16,r15,25,B6,1.25,6,112.00,9.110,voltage drop to r20
+    r17,r16,16,B6,1,6,69.00,9.138,voltage drop to r20
+    r18,r17,16,B6,0.75,6,69.00,9.159,voltage drop to r20
+    r19,r18,10,B6,0.5,6,52.00,9.181,voltage drop to r20
+    r20,r19,6,B6,0.25,6,38.00,9.200,voltage drop to r20
+
+    """)
+  expect_restricted(
+    ["main,supply,48,100,conduit,30,0,25,,,", chain.join("\n")],
+    expected,
+    plant_tables,
+  )
+}
