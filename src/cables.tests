@@ -123,3 +123,27 @@ test "100 runs in series get the least copper, below a fixed main that drops 8.4
   )
   expect copper_below_main(given) == 4998
 }
+
+// A low detail makes the search approximate at nearly every feeder.
+test "a fixed main costs the runs below it nothing but its own drop" (seed: Int) {
+  var rng = random.new(seed)
+  runs = List
+    .filled_by(1 + rng.below(25), at => {
+      sizes = rng.choice<Str>([",,", ",,", ",,", "25,,", ",4,", ",,35"]) else panic("there are six")
+      "r{at + 1},r{max(at - rng.below(3), 0)},{rng.between(1, 10)},{rng.between(1, 6)},C,30,0,{sizes},"
+    })
+    .join("\n")
+
+  // The main drops 0.175 V a metre. Each run may have 25 mm², on which it drops at most 0.105 V.
+  length = rng.between(1, 200)
+  left = 1050 * runs.lines().size + rng.below(10_000)
+  installed = restricted_job(
+    ["r0,supply,{length},100,C,30,0,25,,,", runs],
+    Number.units(left + 1750 * length),
+    installed_tables,
+  )
+  shortened =
+    restricted_job(["r0,supply,0,100,C,30,0,25,,,", runs], Number.units(left), installed_tables)
+  detail = each(2, 10, usual_detail)
+  expect copper_below_main(installed, detail) <= copper_below_main(shortened, detail)
+}
