@@ -28,6 +28,7 @@
 16. I'm warned of exactly the table rows that are out of order, and no warning changes a schedule or
     an exit code.
 17. No row of my files is silently lost inside another row's cell.
+18. A fixed main costs the runs below it nothing but its own drop.
 
 ## Other rules
 - Names of runs, breakers and methods are matched exactly, including case. Column names aren't.

@@ -155,8 +155,11 @@ It only chooses what each run allows, and other runs make up for a restricted on
 2. Under those breakers, cables are enlarged for voltage drop wherever that uses the least copper
    (size × length) overall, be it one shared feeder or many branches. If a feeder's branches have
    more than 500 worthwhile combinations, it keeps a spread of them for speed, and may use more.
-   In trials, that was under 0.2% on branching buildings, but up to 7% with 50 runs in series, and
-   over 50% with 1,000.
+   In trials, that was under 0.2% on branching buildings of four levels. With 50 to 200 runs in series
+   it was usually under 2% and at worst 8%, and with 1,000 it reached about 90%. Yours could be worse.
+
+A run of fixed size that's fed from the supply costs the runs below it nothing but its own drop. They use
+no more copper than if its length were 0 and its drop were taken off the limit.
 
 "Decided by" is `fixed size` for a run that has one. Otherwise it says why the next smaller size in
 your table won't do:
@@ -229,6 +232,7 @@ tightest limit that it can meet, and just under it.
 - Blank optional columns change nothing, and nor do extra ones, unless they seem to hold a row.
 - "Decided by" blames the load or the breaker rating only if the smaller cable is refused without
   derating too.
+- A fixed main costs the runs below it nothing but its own drop, even where the search approximates.
 - Ditto marks lose no row, except where they turn the whole file into a wider table (see NOTES.md).
 
 **Only tested, by examples:** splitting the CSV and reading its cells, including a list of breakers,

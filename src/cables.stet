@@ -40,12 +40,26 @@ fn ladder(candidates: Candidates, rating: Positive) -> Ladder {
   rungs
 }
 
-// Returns, for each run, the tradeoff of everything that it feeds.
+// Returns, for each run, the most drop that it and the runs above it can leave for its branches.
+fn most_left_below(job: Job, ladders: [Ladder]) -> List<Femtovolts> {
+  var left_below = List<Femtovolts>()
+  for at, run in job.wiring.runs {
+    allowance = if run.feeder is some(feeder) { left_below[feeder] } else { job.max_drop }
+    rungs = ladders[at]
+    left_below.push(allowance - rungs[rungs.size - 1].cost.drop)
+  }
+
+  left_below
+}
+
+// Returns, for each run, the tradeoff of everything that it feeds. It leaves out the ways that drop
+// more than can be left for them, since in thinning they'd crowd out those that can be used.
 fn tradeoffs_below(job: Job, ladders: [Ladder], detail: Size) -> List<Tradeoff> {
+  most_left = most_left_below(job, ladders)
   var below = List.filled(ladders.size, Tradeoff.nothing())
   for at, branches in reverse job.wiring.branches() {
     var joined = Tradeoff.side_by_side(branches.map(branch => {
-      below[branch].fed_by(ladders[branch].map(rung => rung.cost), job.max_drop)
+      below[branch].fed_by(ladders[branch].map(rung => rung.cost), most_left[at])
     }))
 
     joined.thin(detail)
