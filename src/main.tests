@@ -675,3 +675,19 @@ test "runs below a fixed main that takes most of the limit get the least copper"
     plant_tables,
   )
 }
+
+test "a mistake is on its own line below a heading that ends in a line break" with scenarios {
+  text = """
+    run,fed_from,length_m,"load_a
+    ",method,ambient_c,bundled_with
+    a,supply,5,19,conduit,30,0
+    b,supply,x,19,conduit,30,0
+
+    """
+  message = "runs.csv, line 4: length_m: must be a number with at most 4 decimal places"
+  expect_with_file(text, refusal(2, message))
+}
+
+test "a file with no runs is reported on its header's own line" with scenarios {
+  expect_with_file("\n\n{runs_sheet([]).text}", refusal(2, "runs.csv, line 3: there are no runs"))
+}
