@@ -1,4 +1,5 @@
 // These tests run the real main on a simulated machine.
+import random
 import server/scenarios { CommandResult, run_command, start_command, write_file }
 import ./drafts { Draft, written }
 import ./model
@@ -690,4 +691,39 @@ test "a mistake is on its own line below a heading that ends in a line break" wi
 
 test "a file with no runs is reported on its header's own line" with scenarios {
   expect_with_file("\n\n{runs_sheet([]).text}", refusal(2, "runs.csv, line 3: there are no runs"))
+}
+
+// Adds `count` to every line number in the text.
+fn moved_down(text: Str, count: Int) -> Text {
+  var parts = text.split_text(" line ").map(part => copy part)
+  for edit part in parts[1..] {
+    end = part.skip(0, ascii_set("0123456789"))
+    part = "{count + (part[..end].to_int() else panic("it's a line number"))}{part[end..]}"
+  }
+
+  parts.join(" line ")
+}
+
+test "line breaks in any headings move each line number of a message down" (seed: Int)
+    with scenarios {
+  draft = each(Draft.jumbled(seed), Draft.careless(seed), Draft {
+    ..Draft(seed),
+    runs: Draft(seed).runs + Draft(seed).runs,
+  })
+
+  var rng = random.new(seed)
+  with_files(draft.runs_file(), draft.table_rows(), () => {
+    plain = run_command("{command} 5V")
+    for name in file_names {
+      text = scenarios.read_file("{name}.csv") else panic("it was written")
+      (header, some(rows)) = text.cut('\n') else panic("it has a header")
+      var headings = header.split(',').map(heading => copy heading)
+      at = rng.below(headings.size)
+      headings[at] = "\"\n{headings[at]}\r\n\""
+      write_file("{name}.csv", "{headings.join(",")}\n{rows}")
+    }
+
+    expect run_command("{command} 5V")
+      == CommandResult { ..plain, stderr: moved_down(plain.stderr, 2) }
+  })
 }

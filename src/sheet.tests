@@ -155,3 +155,12 @@ test "blank lines at the top move every kind of mistake down by as many" {
   line = place.split(':').get(1)?.to_int() else panic("it has a line")
   expect mistake_in(each("\n", "\r\n").repeat(count) + text) == "a.csv:{line + count}: {message}"
 }
+
+test "a mistake is on the line where its row begins, whatever line breaks come before it" {
+  (before, after) = (each("", "\n", " \r\n"), each("", "\n\n", "\r\n "))
+  header = "\"{before}Name{after}\",\"{after}amps\",\"{before}note\""
+  top = "{header}\n{each("", "\n", ",,\n")}a,1,\"{after}\"\n"
+  bad_row = each("b,x,", "b,x,\"\n\"", "b,1", "b\",1,", "b,1,\"", "b,1,\",\n,\"")
+  expect mistake_in(top + bad_row).starts_with("a.csv:{top.count("\n") + 1}: ")
+  expect mistake_in("\n{header},\"AMPS{after}\"\n") == "a.csv:2: two columns have the same name"
+}
