@@ -59,6 +59,8 @@
 - Between breakers of the same rating, the first in breakers.csv that works is chosen.
 - A feeder takes the lowest breaker that works, even if that puts a 5 A branch on 32 A where another
   would allow 6 A.
+- Every line number in a message is the file's own, counting blank lines and line breaks inside cells.
+  A row of several lines goes by its first, and "there are no runs" gives the header's.
 - A carriage return by itself counts as a line break in a cell that seems to hold a whole row.
 - A column that's read may only appear once. Extra columns may share a name.
 - "Breaker raised to coordinate" is noted if the breaker is rated above the lowest allowed one that

@@ -36,6 +36,13 @@ pub fn Sheet.mistake(self, line: Int, message: Str) -> Mistake {
   Mistake { file: @name, line, message }
 }
 
+// Blank lines may come before the header.
+pub fn Sheet.header_line(self) -> Int {
+  var header = csv.reader(@text, ',')
+  _ = header.next() catch bad { fail @mistake(bad.line, "{bad.kind.message()}") }
+  header.line
+}
+
 // Columns are found by name, in any order and any case, and other columns are ignored. An
 // `optional` column may be missing, and its cells then count as blank.
 pub fn Sheet.rows<T: csv.Csv + Owned>(self, optional: [Str] = []) -> List<Row<T>> {
@@ -49,8 +56,14 @@ pub fn Sheet.rows<T: csv.Csv + Owned>(self, optional: [Str] = []) -> List<Row<T>
 }
 
 fn decode_rows<T: csv.Csv + Owned>(sheet: Sheet, optional: [Str]) -> List<Row<T>> {
-  text = with_plain_header(sheet, csv.column_names<T>(), optional)
+  columns = csv.column_names<T>()
+  text = with_numbered_headings(sheet, columns, optional)
   var reader = csv.named_reader(text, ',')
+  reader.rename_columns(numbered => {
+    name = column_name(numbered.cut(':').1 else panic("it was just numbered"))
+    if columns.has(name) { name } else { numbered }
+  })
+
   var rows = List<Row<T>>()
   while reader.next() {
     check_no_row_is_quoted(sheet, reader, reader.names.size)
@@ -83,14 +96,15 @@ fn is_between_ditto_marks(cell: [u8]) -> Bool {
   [cell.first(), cell.last()].all(end => end is some(',' | '\n' | '\r'))
 }
 
-// Spells the headings of `columns` as the record does. The library refuses any heading that's
-// repeated, so each of the others gets its position in front. They keep their line breaks, and so
-// every row keeps its line number.
-fn with_plain_header(sheet: Sheet, columns: [Text], optional: [Str]) -> Text {
+fn column_name(heading: Str) -> Text { heading.trim().lower_ascii() }
+
+// Checks the header. The library refuses any heading that's repeated, so each gets its position in
+// front. Nothing is taken out of the text, and so every row keeps its line number.
+fn with_numbered_headings(sheet: Sheet, columns: [Text], optional: [Str]) -> Text {
   var header = csv.reader(sheet.text, ',')
   _ = header.next()
   check_no_row_is_quoted(sheet, header, header.row.size)
-  names = header.row.map(heading => heading.trim().lower_ascii())
+  names = header.row.map(heading => column_name(heading))
   for column in columns {
     if not names.has(column) and not optional.has(column) {
       fail sheet.mistake(header.line, "there's no column called {column}")
@@ -98,8 +112,7 @@ fn with_plain_header(sheet: Sheet, columns: [Text], optional: [Str]) -> Text {
   }
 
   changes = List<csv.Change>.filled_by(names.size, at => {
-    heading = if columns.has(names[at]) { names[at] } else { "{at}:{header.row[at]}" }
-    :set(header.row_number, at, heading)
+    :set(header.row_number, at, "{at}:{header.row[at]}")
   })
 
   csv.with_changes(sheet.text, csv.Writer.for_programs(','), changes) catch csv.MissingRow(_) {

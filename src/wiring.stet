@@ -143,7 +143,7 @@ pub fn read(file: Sheet) -> Wiring {
   }
 
   rows = file.rows<RunCells>(optional_columns)
-  if rows.is_empty() { fail file.mistake(1, "there are no runs") }
+  if rows.is_empty() { fail file.mistake(file.header_line(), "there are no runs") }
   for row in rows {
     if row.cells.restrictions().contradiction() is some(message) {
       fail file.mistake(row.line, message)
