@@ -114,6 +114,20 @@ spine = [(f"s{at}", f"s{at - 1}" if at else "supply", 0, 5 - at // 5_000) for at
 outlets = [(f"o{at}", f"s{at}", 1, 1 if at % 5_000 == 4_999 else 0) for at in range(25_000)]
 check("blank loads", spine + outlets, 9, pairs={("B6", "B6")}, blank={run[0] for run in spine})
 
+# With the same files, long tables that no run uses, in which every thousandth row has a slip.
+with open("cables.csv", "a") as file:
+    file.writelines(f"X,{at + 1},{9 if at % 1000 == 1 else 5},1\n" for at in range(20_000))
+with open("temperature.csv", "a") as file:
+    file.writelines(f"X,{at + 50},{at + 50},{0.6 if at % 1000 == 1 else 0.5}\n" for at in range(20_000))
+write("runs.csv", "run,fed_from,length_m,load_a,method,ambient_c,bundled_with",
+      [("a", "supply", 1, 1, "C", 40, 1)])
+warnings = subprocess.run(command, check=True, capture_output=True, text=True).stderr
+slips = range(1, 20_000, 1000)
+first = len(CABLES) + 2
+assert re.findall(r"warning: (\w+).csv, line (\d+): .* line (\d+)", warnings) == (
+    [("cables", str(first + at), str(first + at + 1)) for at in slips]
+    + [("temperature", str(3 + at), "3") for at in slips])
+
 million = 1_000_000
 extremes = [("a", "supply", million, million), ("b", "a", 0, million)]
 cables = {"1": (million, "1000000"), "1000000": (million, "0.001")}
