@@ -25,6 +25,7 @@ the example's tables, with `--max-drop 9.2V`.
    lines, so `b` is missing from the schedule, and `m` is added up to 19 A and gets 10 mm² and C40.
    Without them it's 47 A, 16 mm² and C63. One mark alone is refused, and marks that are quoted as a
    spreadsheet saves them are fine. Should a cell that holds what looks like a whole row get a warning?
+   **Fixed: it's a mistake.**
 
        run,fed_from,length_m,load_a,method,ambient_c,bundled_with,note
        m,supply,5,,conduit,30,0,PVC
@@ -36,7 +37,7 @@ the example's tables, with `--max-drop 9.2V`.
    ticket asks that it stand, but a load that's out of date looks just like diversity. Should the sum
    be shown anywhere? **Closed: stays as built.**
 3. **An option that's given twice takes the later value.** `--max-drop 9V --max-drop 90V` sizes for
-   90 V. The table's last line gives the limit, but `--csv` doesn't. Should it be a mistake?
+   90 V. The table's last line gives the limit, but `--csv` doesn't. Should it be a mistake? **Fixed: it is.**
 4. **A file that's cut short in the last cell of a row is still valid CSV.** With `load_a` as the last
    column, `28` cut to `2` gets 1.5 mm² and B6, and its blank feeder is added up to 2 A. Should a last
    line with no line ending get a warning? **Closed: stays as built.**
@@ -73,7 +74,7 @@ Alt+Enter in a spreadsheet leaves it. With the example's tables and `--max-drop 
     b,supply,x,19,conduit,30,0
 
 It should say line 4, where the `x` is, as it does when the break is in an extra column's heading. It
-says `line 3: length_m: must be a number…`, and line 3 is a good row. The file is still refused.
+says `line 3: length_m: must be a number…`, and line 3 is a good row. The file is still refused. **Fixed.**
 
 ### For the owner to decide
 These are gaps that README.md or NOTES.md names. Each gives exit code 0 and no warning. They use the
@@ -82,13 +83,14 @@ example's tables except as stated, `--max-drop 9.2V`, and unless stated, conduit
 5. **A slip in a table can undersize a cable, even where the rows around it show the slip.** With
    `16.5` typed as `165` for 1.5 mm², a 28 A run of 5 m gets 1.5 mm² on B32, and not 6 mm². With `0.79`
    typed as `1.79`, a 19 A run of 3 m at 45 °C gets 1.5 mm², and not 4 mm². Should a capacity that falls
-   with size, or a factor that rises with heat, get a warning?
+   with size, or a factor that rises with heat, get a warning? **Fixed: it does.**
 6. **Nothing says when a schedule may not use the least copper.** Add the pair `B6,B6`. Take a 100 A main
    of 48 m, fixed at 25 mm², that feeds 100 runs of 2 m in series with loads of 5, 4.95 … 0.05 A, all
    clipped. Those runs get 5,788 mm²·m. Fixing the first 32 at 35 mm², the next 38 at 25 and the rest at
    16 is accepted, and uses 5,100. With 200 in series, sizes up to 630 mm² and a fixed feeder that took
    85% of the limit, they got 2.4 times what a greedy choice used. That's more than README.md's trials
    suggest, though up to 50 in series were within 6% of the greedy choice. Should it say when it approximates?
+   **Fixed: a fixed main costs only its own drop.** The search may still approximate.
 7. **A feeder's lowest breaker can cost its branches dearly.** With only the pairs `C40,B32` and `C50,B6`,
    a 35 A feeder of 5 m gets C40, and its 5 A branch of 20 m gets B32 and 6 mm². C50 would leave the
    feeder at 10 mm², and allow B6 and 1.5 mm². Listing B6 in `allowed_breakers` gets that, but nothing
