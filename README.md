@@ -234,8 +234,10 @@ tightest limit that it can meet, and just under it.
   derating too.
 - A fixed main costs the runs below it nothing but its own drop, even where the search approximates.
 - Ditto marks lose no row, except where they turn the whole file into a wider table (see NOTES.md).
+- The line numbers in mistakes and warnings are the file's own, whatever line breaks come before.
 
 **Only tested, by examples:** splitting the CSV and reading its cells, including a list of breakers,
 refusing mistakes such as a repeated size or a sum that's too large, the table's layout and last line,
 the wording of problems and the exit codes.
-A script checks schedules of 50,000 runs, which take about a second each, and two refusals of that size.
+A script checks schedules of 50,000 runs, which take about a second each, two refusals of that size,
+and the warnings on tables of 20,000 rows.
