@@ -1,34 +1,25 @@
 # Notes
 
-## Open questions
-- Should ditto marks in several columns be refused, though no one cell has a row's commas? With three
-  columns of notes, `x,",z` above `",","` loses the second row in two cells, against rule 17. So the
-  cells of a row that both begin and end with a comma or a line break are also counted as one cell.
-- Should a ditto mark in the header be refused if it's closed in an earlier column of the next line, and
-  every later line is joined to another in the same way? Rows are then lost, against rule 17.
-  But that's also a sound table with more columns and short notes of two lines, so it's read as one.
-
 ## Rules that must always hold
-1. No breaker is rated below the load of its run.
-2. No breaker is rated above what its cable can carry after both heat and bundling.
-3. Every breaker is listed in my table as coordinating with the one above it.
-4. The voltage drop from the supply to any outlet is within my limit.
-5. Nothing is guessed. Every figure comes from my tables, and if one is missing or nothing fits, the
-   run is named and I get no schedule.
-6. I'm only told that nothing fits if no allowed choice of cables and breakers would do.
+1. No breaker is rated below the load of its run, or above what its cable can carry after both heat
+   and bundling.
+2. Every breaker is listed in my table as coordinating with the one above it, and is rated no higher.
+3. The voltage drop from the supply to any outlet is within my limit.
+4. No run gets a size or a breaker that its row rules out, and what I specify excuses it from no other
+   rule.
+5. Nothing is guessed. Every figure comes from my tables. If one is missing, or a row that covers the
+   run leaves its factor blank, or nothing fits, the run is named and I get no schedule.
+6. I'm only told that nothing fits if no allowed choice of cables and breakers would do. A refusal
+   names the runs at fault and no others, and its reasons and figures are true.
 7. The deciding constraint is true: it's my fixed size, or what the next smaller cable would break.
-8. A refusal names the runs at fault and no others, and its reasons and figures are true.
-9. A run never gets a factor where a row that covers it leaves the factor blank.
-10. A row of factors is never ignored because its method is unknown.
-11. No schedule has a breaker rated higher than the one above it.
-12. No schedule gives a run a size or a breaker that its row rules out.
-13. What I specify excuses no run from any rule on load, capacity, coordination or voltage drop.
-14. A load that's added up for me gives the same answer as if I had written that figure in.
-15. A load that I write is never changed.
-16. I'm warned of exactly the table rows that are out of order, and no warning changes a schedule or
+8. A load that I write is never changed, and one that's added up for me gives the same answer as if I
+   had written that figure in.
+9. A row of factors is never ignored because its method is unknown.
+10. No row of my files is silently lost inside another row's cell, unless ditto marks turn the whole
+    file into a sound but wider table.
+11. I'm warned of exactly the table rows that are out of order, and no warning changes a schedule or
     an exit code.
-17. No row of my files is silently lost inside another row's cell.
-18. A fixed main costs the runs below it nothing but its own drop.
+12. A fixed main costs the runs below it nothing but its own drop.
 
 ## Other rules
 - Names of runs, breakers and methods are matched exactly, including case. Column names aren't.
@@ -61,6 +52,9 @@
   would allow 6 A.
 - Every line number in a message is the file's own, counting blank lines and line breaks inside cells.
   A row of several lines goes by its first, and "there are no runs" gives the header's.
+- Ditto marks can share a row among several cells, as `x,",z` above `",","` does. So the cells of a row
+  that both begin and end with a comma or a line break are also taken together, and are refused if they
+  then seem to hold a whole row.
 - A carriage return by itself counts as a line break in a cell that seems to hold a whole row.
 - A column that's read may only appear once. Extra columns may share a name.
 - "Breaker raised to coordinate" is noted if the breaker is rated above the lowest allowed one that

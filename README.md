@@ -67,6 +67,8 @@ Numbers have at most four decimal places. Sizes, currents, lengths and drops go 
 - Two `"` typed as ditto marks quote everything between them, which would lose a row. So in any file, a
   cell or heading is a mistake if it holds a line break, and at least as many commas as separate the
   header's columns. **A real note of that shape is refused too.**
+- Ditto marks that start in the header and join every line to another can make a sound but wider table.
+  **It's read as one, and rows are lost with no warning,** since a real table can have that shape.
 - A table may not be a link to a file outside its folder. That's one cause of "access is denied".
   The folder itself may be a link.
 
@@ -233,7 +235,7 @@ tightest limit that it can meet, and just under it.
 - "Decided by" blames the load or the breaker rating only if the smaller cable is refused without
   derating too.
 - A fixed main costs the runs below it nothing but its own drop, even where the search approximates.
-- Ditto marks lose no row, except where they turn the whole file into a wider table (see NOTES.md).
+- Ditto marks lose no row, except where they turn the whole file into a wider table.
 - The line numbers in mistakes and warnings are the file's own, whatever line breaks come before.
 
 **Only tested, by examples:** splitting the CSV and reading its cells, including a list of breakers,
