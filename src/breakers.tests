@@ -1,11 +1,9 @@
 import ./candidates { for_each_run }
-import ./samples { TableRows, job, restricted_job }
+import ./samples { TableRows, job, problems_text, restricted_job }
 
 // Returns the breakers' names, or else the problems.
 fn outcome(given: Job) -> Text {
-  chosen = choose(given, for_each_run(given)) catch e {
-    return e.problems.map(problem => problem.message()).join("\n")
-  }
+  chosen = choose(given, for_each_run(given)) catch e { return problems_text(e.problems) }
 
   chosen.map(breaker => given.tables.breakers[breaker].name).join(" ")
 }

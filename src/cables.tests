@@ -1,16 +1,14 @@
 import random
 import ./breakers
 import ./candidates { for_each_run }
-import ./samples { TableRows, job, restricted_job }
+import ./samples { TableRows, job, problems_text, restricted_job }
 import ./schedule { Line, certify }
 import ./units { Number }
 
 // Returns the cables' sizes, or else the problems.
 fn outcome(given: Job) -> Text {
   found = for_each_run(given)
-  chosen = breakers.choose(given, found) catch e {
-    return e.problems.map(problem => problem.message()).join("\n")
-  }
+  chosen = breakers.choose(given, found) catch e { return problems_text(e.problems) }
 
   ratings = chosen.map(breaker => given.tables.breakers[breaker].rating)
   choose(given, found, ratings).map(cable => units.number_text(cable.size)).join(" ")

@@ -1,4 +1,4 @@
-import ./samples { TableRows }
+import ./samples { TableRows, problems_text }
 
 fn problems_with(runs: [Str], rows: TableRows = TableRows {}) -> Text {
   problems_in(samples.job(runs, rows: rows))
@@ -9,9 +9,7 @@ fn restricted_problems(runs: [Str], rows: TableRows = TableRows {}) -> Text {
 }
 
 fn problems_in(job: Job) -> Text {
-  _ = for_each_run(job) catch Unsolvable(e) {
-    return e.problems.map(problem => problem.message()).join("\n")
-  }
+  _ = for_each_run(job) catch Unsolvable(e) { return problems_text(e.problems) }
 
   "none"
 }

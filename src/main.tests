@@ -3,7 +3,7 @@ import random
 import server/scenarios { CommandResult, run_command, start_command, write_file }
 import ./drafts { Draft, written }
 import ./model
-import ./samples { TableRows, restricted_sheet, runs_sheet }
+import ./samples { TableRows, mistake_text, restricted_sheet, runs_sheet }
 import ./sheet { Sheet }
 
 const command = "runs.csv --tables t --max-drop"
@@ -71,7 +71,7 @@ test "the command says what the model does" (seed: Int) with scenarios {
   with_files(draft.runs_file(), draft.table_rows(), () => {
     outcome = run_command("{command} {draft.limit_option()}{voltage} --csv")
     if model.mistake_in(draft) is some(mistake) {
-      expect outcome == refusal(2, "{mistake.file}, line {mistake.line}: {mistake.message}")
+      expect outcome == refusal(2, mistake_text(mistake))
     } else if problems.is_empty() {
       expect outcome == warned(model.warnings_in(draft), CommandResult { stdout: outcome.stdout })
       model.check_printed(draft, outcome.stdout)

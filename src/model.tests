@@ -7,6 +7,7 @@ import ./candidates
 import ./drafts { BreakerRow, CableRow, Draft, FactorRow, RunRow, one, written }
 import ./problems { Cause, Gap, Problem, Unsolvable }
 import ./report
+import ./samples { mistake_text, problems_text }
 import ./schedule { Job }
 import ./sheet { Mistake }
 import ./sizing
@@ -536,13 +537,13 @@ pub fn problems_in(draft: Draft) -> List<Problem> {
 fn check_world(draft: Draft) -> Text {
   job = draft.job() catch Mistake(mistake) {
     expect mistake_in(draft) == mistake
-    return "{mistake.file}: {mistake.message}"
+    return mistake_text(mistake)
   }
 
   expect mistake_in(draft) is none
   sized = sizing.size(job) catch e {
     expect not e.problems.is_empty() and e.problems == problems_in(draft)
-    return e.problems.map(problem => problem.message()).join("\n")
+    return problems_text(e.problems)
   }
 
   expect problems_in(draft) == []
@@ -680,12 +681,9 @@ test "optional columns that are left blank change nothing" (seed: Int) {
 
 test "refuses the first slip in the tables, and accepts tables that have none" {
   answers = List.filled_by(1000, seed => check_world(Draft.careless(seed)))
-  for words in [
-    "run,",
-    "temperature.csv: there's no method",
-    "grouping.csv: there's no method",
-    "coordination.csv: downstream breaker",
-  ] {
+
+  // The model knows just one kind of mistake in each file.
+  for words in ["run,", "temperature.csv, line", "grouping.csv, line", "coordination.csv, line"] {
     expect answers.count(answer => answer.starts_with(words)) >= 20
   }
 }

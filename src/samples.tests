@@ -1,10 +1,12 @@
-// Small tables that the tests of several modules share. Each field is the rows of a file.
+// What the tests of several modules share: small files to read, and failures as text.
+import ./problems { Problem }
 import ./schedule { Job }
-import ./sheet { Sheet }
+import ./sheet { Mistake, Sheet }
 import ./tables { Sheets, Tables }
 import ./units { Amount }
 import ./wiring { Run }
 
+// Each field is the rows of a file.
 pub data TableRows {
   cables: Text = "C,1.5,18,30\nC,2.5,27,18\nC,4,36,11\nC,6,46,7\nC,10,63,4\nC,16,85,2.5\n",
   temperature: Text = "*,30,30,1\n*,40,40,0.8\n*,60,60,0.5\n",
@@ -49,3 +51,18 @@ fn read_job(runs: Sheet, volts: Amount, rows: TableRows) -> Job {
 }
 
 fn sheet(name: Str, header: Str, rows: Str) -> Sheet { Sheet { name, text: "{header}\n{rows}" } }
+
+pub fn problems_text(problems: [Problem]) -> Text {
+  problems.map(problem => problem.message()).join("\n")
+}
+
+// Words a mistake as the command does.
+pub fn mistake_text(mistake: Mistake) -> Text {
+  "{mistake.file}, line {mistake.line}: {mistake.message}"
+}
+
+// Returns the mistake that reading fails with, or "none".
+pub fn mistake_from<T: Owned>(reading: fn() -> T fails Mistake) -> Text {
+  _ = reading() catch mistake { return mistake_text(mistake) }
+  "none"
+}

@@ -1,22 +1,18 @@
+import ./samples { mistake_from }
 import ./units { Amount }
 
 data Sample { name: Name, amps: Amount }
 Sample is csv.Csv
 
-fn samples(text: Str) -> List<Row<Sample>> { Sheet { name: "a.csv", text }.rows<Sample>() }
-
-fn mistake_in(text: Str) -> Text {
-  _ = samples(text) catch e { return "{e.file}:{e.line}: {e.message}" }
-  "none"
-}
+fn rows_in(text: Str) -> List<Row<Sample>> { Sheet { name: "a.csv", text }.rows<Sample>() }
 
 test "reads what a spreadsheet writes" {
-  expect samples("\u{feff}Amps, note , NAME\r\n,,\r\n\r\n 1.5 ,x,\"hall, east\"\r\n")
+  expect rows_in("\u{feff}Amps, note , NAME\r\n,,\r\n\r\n 1.5 ,x,\"hall, east\"\r\n")
     == [Row { line: 4, cells: Sample { name: "hall, east", amps: 1.5 } }]
 }
 
 test "extra columns are ignored even if they share a name" {
-  expect samples("name,note,amps,{each("note", "Note")}\na,x,1,y\n")
+  expect rows_in("name,note,amps,{each("note", "Note")}\na,x,1,y\n")
     == [Row { line: 2, cells: Sample { name: "a", amps: 1 } }]
 }
 
@@ -50,11 +46,11 @@ test "extra columns change nothing, wherever they are, unless they seem to hold 
   text = top + writer.take_text()
   line = top.count("\n") + 1
   if seems_to_hold_a_row(header) {
-    expect mistake_in(text) == "a.csv:1: {whole_row}"
+    expect mistake_from(() => rows_in(text)) == "a.csv, line 1: {whole_row}"
   } else if seems_to_hold_a_row(cells) {
-    expect mistake_in(text) == "a.csv:{line}: {whole_row}"
+    expect mistake_from(() => rows_in(text)) == "a.csv, line {line}: {whole_row}"
   } else {
-    expect samples(text) == [Row { line, cells: Sample { name: "a", amps: 1.5 } }]
+    expect rows_in(text) == [Row { line, cells: Sample { name: "a", amps: 1.5 } }]
   }
 }
 
@@ -72,14 +68,17 @@ fn seems_to_hold_a_row(cells: [Text]) -> Bool {
 
 test "a cell or a heading is refused for a line break together with a row's commas" {
   cell = each(",\n,", "a,b,c\r\n", "\ra,b,c,d")
-  expect mistake_in("name,amps,note\n\na,1,\"{cell}\"\n") == "a.csv:3: {whole_row}"
-  expect mistake_in("\nname,amps,\"{cell}\"\n") == "a.csv:2: {whole_row}"
-  expect mistake_in("name,amps,note\na,1,\"{each("a,\nb", "a,b,c,d")}\"\n") == "none"
+  expect mistake_from(() => rows_in("name,amps,note\n\na,1,\"{cell}\"\n"))
+    == "a.csv, line 3: {whole_row}"
+  expect mistake_from(() => rows_in("\nname,amps,\"{cell}\"\n")) == "a.csv, line 2: {whole_row}"
+  expect mistake_from(() => rows_in("name,amps,note\na,1,\"{each("a,\nb", "a,b,c,d")}\"\n"))
+    == "none"
 }
 
 test "the commas between ditto marks count together, and those of ordinary notes don't" {
-  expect mistake_in("name,amps,x,y,z\na,1,x,\",z\nb,2,\",\",\"\n") == "a.csv:2: {whole_row}"
-  expect mistake_in("name,amps,x,y\na,1,\"1,2,\n3\",\"4,5,\n6\"\n") == "none"
+  expect mistake_from(() => rows_in("name,amps,x,y,z\na,1,x,\",z\nb,2,\",\",\"\n"))
+    == "a.csv, line 2: {whole_row}"
+  expect mistake_from(() => rows_in("name,amps,x,y\na,1,\"1,2,\n3\",\"4,5,\n6\"\n")) == "none"
 }
 
 // The marks are typed as they are, in any of the extra cells of the header and three rows.
@@ -102,7 +101,7 @@ test "wherever there are ditto marks, every row is read or the file is refused" 
       text += cells.join(",") + if row == 2 { ending } else { "\n" }
     }
 
-    rows = samples(text) catch _ {
+    rows = rows_in(text) catch _ {
       expect pattern != 0 or ending == "\r"
       continue
     }
@@ -123,22 +122,25 @@ test "wherever there are ditto marks, every row is read or the file is refused" 
 }
 
 test "a mistake has its file, line and column" {
-  expect mistake_in("") == "a.csv:1: there's no column called name"
-  expect mistake_in("name\n") == "a.csv:1: there's no column called amps"
-  expect mistake_in("name,amps\na,1\nb,-1\n") == "a.csv:3: amps: must be from 0 to 1,000,000"
-  expect mistake_in("name,amps\na,1.00001\n")
-    == "a.csv:2: amps: must be a number with at most 4 decimal places"
-  expect mistake_in("name,amps,Amps\na,1,5\n") == "a.csv:1: two columns have the same name"
-  expect mistake_in("name,amps\na,\n")
-    == "a.csv:2: amps: is empty, but must be a number with at most 4 decimal places"
-  expect mistake_in("name,amps\na,1,5\n")
-    == "a.csv:2: a row has a different number of cells than the header"
-  expect mistake_in("name,amps\n{each("", "a\u{1b}b", "\"a\nb\"")},1\n")
-    == "a.csv:2: name: can't be blank or hold a control character"
+  expect mistake_from(() => rows_in("")) == "a.csv, line 1: there's no column called name"
+  expect mistake_from(() => rows_in("name\n")) == "a.csv, line 1: there's no column called amps"
+  expect mistake_from(() => rows_in("name,amps\na,1\nb,-1\n"))
+    == "a.csv, line 3: amps: must be from 0 to 1,000,000"
+  expect mistake_from(() => rows_in("name,amps\na,1.00001\n"))
+    == "a.csv, line 2: amps: must be a number with at most 4 decimal places"
+  expect mistake_from(() => rows_in("name,amps,Amps\na,1,5\n"))
+    == "a.csv, line 1: two columns have the same name"
+  expect mistake_from(() => rows_in("name,amps\na,\n"))
+    == "a.csv, line 2: amps: is empty, but must be a number with at most 4 decimal places"
+  expect mistake_from(() => rows_in("name,amps\na,1,5\n"))
+    == "a.csv, line 2: a row has a different number of cells than the header"
+  expect mistake_from(() => rows_in("name,amps\n{each("", "a\u{1b}b", "\"a\nb\"")},1\n"))
+    == "a.csv, line 2: name: can't be blank or hold a control character"
 }
 
 test "a missing column is reported on the header's line" {
-  expect mistake_in("\n\nname\na\n") == "a.csv:3: there's no column called amps"
+  expect mistake_from(() => rows_in("\n\nname\na\n"))
+    == "a.csv, line 3: there's no column called amps"
 }
 
 test "blank lines at the top move every kind of mistake down by as many" {
@@ -151,9 +153,11 @@ test "blank lines at the top move every kind of mistake down by as many" {
     "name,amps\na\"b,1\n",
   )
   count = each(1..4)
-  (place, some(message)) = mistake_in(text).cut(' ') else panic("there's a mistake")
-  line = place.split(':').get(1)?.to_int() else panic("it has a line")
-  expect mistake_in(each("\n", "\r\n").repeat(count) + text) == "a.csv:{line + count}: {message}"
+  (place, some(message)) =
+    mistake_from(() => rows_in(text)).cut_text(": ") else panic("there's a mistake")
+  line = place.trim_prefix("a.csv, line ").to_int() else panic("it has a line")
+  expect mistake_from(() => rows_in(each("\n", "\r\n").repeat(count) + text))
+    == "a.csv, line {line + count}: {message}"
 }
 
 test "a mistake is on the line where its row begins, whatever line breaks come before it" {
@@ -161,6 +165,8 @@ test "a mistake is on the line where its row begins, whatever line breaks come b
   header = "\"{before}Name{after}\",\"{after}amps\",\"{before}note\""
   top = "{header}\n{each("", "\n", ",,\n")}a,1,\"{after}\"\n"
   bad_row = each("b,x,", "b,x,\"\n\"", "b,1", "b\",1,", "b,1,\"", "b,1,\",\n,\"")
-  expect mistake_in(top + bad_row).starts_with("a.csv:{top.count("\n") + 1}: ")
-  expect mistake_in("\n{header},\"AMPS{after}\"\n") == "a.csv:2: two columns have the same name"
+  expect mistake_from(() => rows_in(top + bad_row))
+    .starts_with("a.csv, line {top.count("\n") + 1}: ")
+  expect mistake_from(() => rows_in("\n{header},\"AMPS{after}\"\n"))
+    == "a.csv, line 2: two columns have the same name"
 }

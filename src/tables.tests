@@ -1,9 +1,4 @@
-import ./samples { TableRows }
-
-fn mistake_in(rows: TableRows) -> Text {
-  _ = rows.read() catch e { return "{e.file}:{e.line}: {e.message}" }
-  "none"
-}
+import ./samples { TableRows, mistake_from }
 
 test "cables are sorted by size, within their method" {
   tables = TableRows { cables: "C,10,63,4.4\nB,4,32,11\nC,2.5,27,18\n" }.read()
@@ -29,12 +24,12 @@ test "breakers are sorted by rating, and a pair only goes one way" {
 }
 
 test "tables that contradict themselves are refused" {
-  expect mistake_in(TableRows { cables: "C,4,36,11\nC,4.0,37,11\n" })
-    == "cables.csv:3: 4 mm² by method C is already on line 2"
-  expect mistake_in(TableRows { cables: "C,4,36,0\n" })
-    == "cables.csv:2: mv_per_a_m: must be above 0, and at most 1,000,000"
-  expect mistake_in(TableRows { breakers: "B6,6\nB6,10\n" })
-    == "breakers.csv:3: breaker B6 is already on line 2"
-  expect mistake_in(TableRows { coordination: each("M63,X\n", "X,B6\n") })
-    == "coordination.csv:2: there's no breaker called X"
+  expect mistake_from(() => TableRows { cables: "C,4,36,11\nC,4.0,37,11\n" }.read())
+    == "cables.csv, line 3: 4 mm² by method C is already on line 2"
+  expect mistake_from(() => TableRows { cables: "C,4,36,0\n" }.read())
+    == "cables.csv, line 2: mv_per_a_m: must be above 0, and at most 1,000,000"
+  expect mistake_from(() => TableRows { breakers: "B6,6\nB6,10\n" }.read())
+    == "breakers.csv, line 3: breaker B6 is already on line 2"
+  expect mistake_from(() => TableRows { coordination: each("M63,X\n", "X,B6\n") }.read())
+    == "coordination.csv, line 2: there's no breaker called X"
 }

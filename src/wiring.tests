@@ -1,13 +1,10 @@
+import ./samples { mistake_from }
+
 const header = "run,fed_from,length_m,load_a,method,ambient_c,bundled_with\n"
 
 // Each link is "run,fed_from".
 fn linked(links: [Str]) -> Wiring {
   read(Sheet { name: "runs.csv", text: header + links.map(link => "{link},1,1,C,30,0\n").join("") })
-}
-
-fn mistake_in(links: [Str]) -> Text {
-  _ = linked(links) catch e { return "{e.line}: {e.message}" }
-  "none"
 }
 
 test "each column goes to its field" {
@@ -33,13 +30,17 @@ test "rows in any order come out in the order of the tree" {
 }
 
 test "what isn't a tree is refused" {
-  expect mistake_in([]) == "1: there are no runs"
-  expect mistake_in(["a,supply", "a,supply"]) == "3: run a is already on line 2"
-  expect mistake_in(["supply,supply"]) == "2: a run can't be called supply"
-  expect mistake_in(["a,b"]) == `2: run a is fed from b, which is neither a run nor "supply"`
-  expect mistake_in(["a,a"]) == "2: run a never reaches the supply, since its feeders form a loop"
-  expect mistake_in(["a,supply", "b,c", "c,b"])
-    == "3: run b never reaches the supply, since its feeders form a loop"
+  expect mistake_from(() => linked([])) == "runs.csv, line 1: there are no runs"
+  expect mistake_from(() => linked(["a,supply", "a,supply"]))
+    == "runs.csv, line 3: run a is already on line 2"
+  expect mistake_from(() => linked(["supply,supply"]))
+    == "runs.csv, line 2: a run can't be called supply"
+  expect mistake_from(() => linked(["a,b"]))
+    == `runs.csv, line 2: run a is fed from b, which is neither a run nor "supply"`
+  expect mistake_from(() => linked(["a,a"]))
+    == "runs.csv, line 2: run a never reaches the supply, since its feeders form a loop"
+  expect mistake_from(() => linked(["a,supply", "b,c", "c,b"]))
+    == "runs.csv, line 3: run b never reaches the supply, since its feeders form a loop"
 }
 
 type Pick = Int where 0 <= it <= 5
@@ -79,11 +80,6 @@ fn restricted(columns: Str, cells: Str) -> Restrictions {
   read(Sheet { name: "runs.csv", text }).runs[0].restrictions
 }
 
-fn mistake_with(columns: Str, cells: Str) -> Text {
-  _ = restricted(columns, cells) catch e { return "{e.line}: {e.message}" }
-  "none"
-}
-
 const size_columns = "fixed_size_mm2,min_size_mm2,max_size_mm2"
 
 test "each optional column goes to its field, and may be missing or blank" {
@@ -105,40 +101,50 @@ test "spaces, order and repeats don't matter in a list of breakers" {
 }
 
 test "an empty or unprintable name in a list is a mistake" {
-  expect mistake_with("allowed_breakers", each(";", "B6;", ";B6", "B6; ;B16", "\"B6\nB16\""))
-    == "2: allowed_breakers: can't have a name that's blank or holds a control character"
+  expect mistake_from(
+    () => restricted("allowed_breakers", each(";", "B6;", ";B6", "B6; ;B16", "\"B6\nB16\""))
+  )
+    == "runs.csv, line 2: allowed_breakers: can't have a name that's blank or holds a control character"
 }
 
 test "a size has to be a number that cables.csv would accept" {
   column = each("fixed_size_mm2", "min_size_mm2", "max_size_mm2")
-  for cell in ["0.0001", "1000000"] { expect mistake_with(column, cell) == "none" }
+  for cell in ["0.0001", "1000000"] {
+    expect mistake_from(() => restricted(column, cell)) == "none"
+  }
+
   for cell in ["0", "-1", "1000000.0001"] {
-    expect mistake_with(column, cell) == "2: {column}: must be above 0, and at most 1,000,000"
+    expect mistake_from(() => restricted(column, cell))
+      == "runs.csv, line 2: {column}: must be above 0, and at most 1,000,000"
   }
 
   for cell in ["four", "1.00001"] {
-    expect mistake_with(column, cell)
-      == "2: {column}: must be a number with at most 4 decimal places"
+    expect mistake_from(() => restricted(column, cell))
+      == "runs.csv, line 2: {column}: must be a number with at most 4 decimal places"
   }
 }
 
 test "sizes that contradict each other are a mistake, but equal ones aren't" {
-  expect mistake_with(size_columns, ",4.0001,4") == "2: min_size_mm2 is above max_size_mm2"
-  expect mistake_with(size_columns, "4,4.0001,") == "2: fixed_size_mm2 is below min_size_mm2"
-  expect mistake_with(size_columns, "4.0001,,4") == "2: fixed_size_mm2 is above max_size_mm2"
-  expect mistake_with(size_columns, "4,4.0,4.00") == "none"
+  expect mistake_from(() => restricted(size_columns, ",4.0001,4"))
+    == "runs.csv, line 2: min_size_mm2 is above max_size_mm2"
+  expect mistake_from(() => restricted(size_columns, "4,4.0001,"))
+    == "runs.csv, line 2: fixed_size_mm2 is below min_size_mm2"
+  expect mistake_from(() => restricted(size_columns, "4.0001,,4"))
+    == "runs.csv, line 2: fixed_size_mm2 is above max_size_mm2"
+  expect mistake_from(() => restricted(size_columns, "4,4.0,4.00")) == "none"
 }
 
 test "an optional column may only appear once, even if it's blank" {
   column = each(optional_columns)
-  expect mistake_with("{column},{column.upper_ascii()}", ",") == "1: two columns have the same name"
+  expect mistake_from(() => restricted("{column},{column.upper_ascii()}", ","))
+    == "runs.csv, line 1: two columns have the same name"
 }
 
-// Each row is "run,fed_from,load_a". Returns the runs' loads, or else the mistake.
+// Each row is "run,fed_from,load_a". Returns each run's name and load.
 fn loads_in(rows: [Str]) -> Text {
   text = "run,fed_from,load_a,length_m,method,ambient_c,bundled_with\n"
     + rows.map(row => "{row},1,C,30,0\n").join("")
-  wiring = read(Sheet { name: "runs.csv", text }) catch e { return "{e.line}: {e.message}" }
+  wiring = read(Sheet { name: "runs.csv", text })
   wiring.runs.map(run => "{run.name} {number_text(run.load)}").join(", ")
 }
 
@@ -154,15 +160,15 @@ test "a written load stands, and is what counts above it" {
 }
 
 test "a blank load on a run that feeds nothing is a mistake" {
-  expect loads_in(["a,supply,"])
-    == "2: load_a: is empty, but must be a number, since run a feeds no other run"
-  expect loads_in(["a,supply,{each("", "5")}", "b,a,", "c,a,", "d,b,"])
-    == "4: load_a: is empty, but must be a number, since run c feeds no other run"
+  expect mistake_from(() => loads_in(["a,supply,"]))
+    == "runs.csv, line 2: load_a: is empty, but must be a number, since run a feeds no other run"
+  expect mistake_from(() => loads_in(["a,supply,{each("", "5")}", "b,a,", "c,a,", "d,b,"]))
+    == "runs.csv, line 4: load_a: is empty, but must be a number, since run c feeds no other run"
 }
 
 test "blank loads in a loop are refused for the loop" {
-  expect loads_in(["a,b,", "b,a,"])
-    == "2: run a never reaches the supply, since its feeders form a loop"
+  expect mistake_from(() => loads_in(["a,b,", "b,a,"]))
+    == "runs.csv, line 2: run a never reaches the supply, since its feeders form a loop"
 }
 
 test "a sum has the same limit as a written load" {
@@ -170,16 +176,18 @@ test "a sum has the same limit as a written load" {
   expect loads_in(["a,supply,5", "b,a,1000000", "c,a,1"]) == "a 5, b 1000000, c 1"
 
   limit = "load_a: must be from 0 to 1,000,000"
-  expect loads_in(["d,c,1000000", "b,a,1000000.0001", "a,supply,", "c,b,", "e,c,0.0001"])
-    == "3: {limit}"
-  expect loads_in(["d,c,1000000", "b,a,", "a,supply,", "c,b,", "e,c,0.0001"])
-    == "3: {limit}, but the branches of run b add up to 1000000.0001 A"
+  expect mistake_from(() => loads_in([
+    "d,c,1000000", "b,a,1000000.0001", "a,supply,", "c,b,", "e,c,0.0001",
+  ])) == "runs.csv, line 3: {limit}"
+  expect mistake_from(() => loads_in(["d,c,1000000", "b,a,", "a,supply,", "c,b,", "e,c,0.0001"]))
+    == "runs.csv, line 3: {limit}, but the branches of run b add up to 1000000.0001 A"
 }
 
 test "a load that isn't a number doesn't count as blank" {
-  expect loads_in(["a,supply,{each("-", "none", "null", "1.00001")}", "b,a,1"])
-    == "2: load_a: must be a number with at most 4 decimal places"
-  expect loads_in(["a,supply,-1", "b,a,1"]) == "2: load_a: must be from 0 to 1,000,000"
+  expect mistake_from(() => loads_in(["a,supply,{each("-", "none", "null", "1.00001")}", "b,a,1"]))
+    == "runs.csv, line 2: load_a: must be a number with at most 4 decimal places"
+  expect mistake_from(() => loads_in(["a,supply,-1", "b,a,1"]))
+    == "runs.csv, line 2: load_a: must be from 0 to 1,000,000"
 }
 
 test "the column of loads is still required" {
