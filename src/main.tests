@@ -3,7 +3,7 @@ import random
 import server/scenarios { CommandResult, run_command, start_command, write_file }
 import ./drafts { Draft, written }
 import ./model
-import ./samples { TableRows, mistake_text, restricted_sheet, runs_sheet }
+import ./samples { TableRows, mistake_text, restricted_sheet, runs_file, runs_sheet }
 import ./sheet { Sheet }
 
 const command = "runs.csv --tables t --max-drop"
@@ -25,6 +25,43 @@ fn with_runs(runs: [Str], scene: fn()) { with_files(runs_sheet(runs), TableRows 
 
 fn with_house(scene: fn()) {
   with_runs(["main,supply,10,30,C,30,0", "lamp,main,10,10,C,30,0"], scene)
+}
+
+// Sound tables, which most tests use as they are or with one change.
+const office_tables = TableRows {
+  cables: "conduit,1.5,16.5,29\nconduit,2.5,23,18\nconduit,4,30,11\nconduit,6,38,7.3\n"
+    + "conduit,10,52,4.4\nconduit,16,69,2.8\n",
+  temperature: "*,10,30,1\n*,41,45,0.79\n*,46,50,0.71\n",
+  grouping: "*,0,0,1\nconduit,1,1,0.8\nconduit,2,2,0.7\n",
+  breakers: "B6,6\nB16,16\nC16,16\nB20,20\nB32,32\nC32,32\nC40,40\nC63,63\n",
+  coordination: "C40,B6\nC40,B16\nC40,C16\nC40,B20\n"
+    + "C63,B6\nC63,B16\nC63,C16\nC63,B20\nC63,B32\nC63,C32\nC63,C40\n",
+}
+
+// The office's tables, with these rows added at the end.
+fn office_plus(
+  cables: Str = "",
+  temperature: Str = "",
+  grouping: Str = "",
+  breakers: Str = "",
+  coordination: Str = "",
+) -> TableRows {
+  TableRows {
+    cables: office_tables.cables + cables,
+    temperature: office_tables.temperature + temperature,
+    grouping: office_tables.grouping + grouping,
+    breakers: office_tables.breakers + breakers,
+    coordination: office_tables.coordination + coordination,
+  }
+}
+
+fn expect_outcome(
+  runs: Sheet,
+  expected: CommandResult,
+  rows: TableRows = office_tables,
+  options: Str = "9.2V --csv",
+) {
+  with_files(runs, rows, () => { expect run_command("{command} {options}") == expected })
 }
 
 fn refusal(exit_code: u8, message: Str) -> CommandResult {
@@ -141,26 +178,7 @@ test "a reader that goes away ends the tool with 141" with scenarios {
   })
 }
 
-// Sound tables, which the tests below each add a slip to.
-const sound_tables = TableRows {
-  cables: "conduit,1.5,16.5,29\nconduit,2.5,23,18\nconduit,4,30,11\nconduit,6,38,7.3\n"
-    + "conduit,10,52,4.4\nclipped,1.5,19,29\nclipped,2.5,27,18\n",
-  temperature: "*,10,30,1\n*,46,50,0.71\n",
-  grouping: "*,0,0,1\nconduit,1,1,0.8\n",
-  breakers: "B6,6\nB16,16\nB32,32\nS32,32\nC50,50\n",
-  coordination: "B32,B6\nC50,B32\n",
-}
-
 const loft = "loft,supply,10,14,conduit,48,0"
-
-// Sizes the runs, after adding `rows` to the end of one of the sound tables.
-fn expect_with_rows(runs: [Str], file: Str, rows: Str, expected: CommandResult) {
-  with_files(runs_sheet(runs), sound_tables, () => {
-    sound = scenarios.read_file("t/{file}") else panic("it was written")
-    write_file("t/{file}", sound + rows)
-    expect run_command("{command} 9.2V --csv") == expected
-  })
-}
 
 fn csv_schedule(rows: Str) -> CommandResult {
   header =
@@ -169,50 +187,56 @@ fn csv_schedule(rows: Str) -> CommandResult {
 }
 
 test "a blank factor for a method isn't replaced by the one for all methods" with scenarios {
-  expect_with_rows([loft], "temperature.csv", "conduit,46,50,\n", refusal(1, """
+  rows = office_plus(temperature: "conduit,46,50,\n")
+  expected = refusal(1, """
     there is no schedule, because:
       run loft: temperature.csv has no factor for 48 °C by method conduit
-    """))
+    """)
+  expect_outcome(runs_sheet([loft]), expected, rows)
 }
 
 test "a blank factor for all methods isn't replaced by the method's own" with scenarios {
-  expect_with_rows(["hall,supply,10,5,conduit,30,1"], "grouping.csv", "*,1,3,\n", refusal(1, """
+  rows = office_plus(grouping: "*,1,3,\n")
+  expected = refusal(1, """
     there is no schedule, because:
       run hall: grouping.csv has no factor for a cable bundled with 1 by method conduit
-    """))
+    """)
+  expect_outcome(runs_sheet(["hall,supply,10,5,conduit,30,1"]), expected, rows)
 }
 
 test "a blank factor that covers no run changes nothing" with scenarios {
   expected = csv_schedule("loft,supply,2.5,B16,14,16,16.33,2.520,heat\n")
-  expect_with_rows([loft], "temperature.csv", "clipped,46,50,\nconduit,51,55,\n", expected)
+  rows = office_plus(cables: "clipped,1.5,19,29\n", temperature: "clipped,46,50,\nconduit,51,55,\n")
+  expect_outcome(runs_sheet([loft]), expected, rows)
 }
 
 test "a misspelled method is a mistake, whatever its row gives or covers" with scenarios {
   row = "Conduit,{each("46,50", "90,99")},{each("0.5", "")}\n"
-  file = each("temperature.csv", "grouping.csv")
-  message = "{file}, line 4: there's no method called Conduit in cables.csv or the runs file"
-  expect_with_rows([loft], file, row + "cliped,1,1,1\n", refusal(2, message))
+  added = row + "cliped,1,1,1\n"
+  (file, rows) = each(
+    ("temperature.csv", office_plus(temperature: added)),
+    ("grouping.csv", office_plus(grouping: added)),
+  )
+  message = "{file}, line 5: there's no method called Conduit in cables.csv or the runs file"
+  expect_outcome(runs_sheet([loft]), refusal(2, message), rows)
 }
 
 test "a run is still named if its method has factors but no cables" with scenarios {
-  expect_with_rows(
-    ["pump,supply,10,5,buried,30,0"],
-    "grouping.csv",
-    "buried,1,1,0.75\n",
-    refusal(1, """
-      there is no schedule, because:
-        run pump: cables.csv has no cable for method buried
-      """),
-  )
+  rows = office_plus(grouping: "buried,1,1,0.75\n")
+  expected = refusal(1, """
+    there is no schedule, because:
+      run pump: cables.csv has no cable for method buried
+    """)
+  expect_outcome(runs_sheet(["pump,supply,10,5,buried,30,0"]), expected, rows)
 }
 
 test "coordination.csv is refused if its headings are swapped" with scenarios {
   runs = runs_sheet(["main,supply,10,30,conduit,30,0", "lamp,main,10,5,conduit,30,0"])
-  with_files(runs, sound_tables, () => {
-    write_file("t/coordination.csv", "downstream,upstream\n{sound_tables.coordination}")
+  with_files(runs, office_tables, () => {
+    write_file("t/coordination.csv", "downstream,upstream\n{office_tables.coordination}")
     expect run_command("{command} 9.2V --csv") == refusal(
       2,
-      "coordination.csv, line 2: downstream breaker B32 (32 A) is rated higher than "
+      "coordination.csv, line 2: downstream breaker C40 (40 A) is rated higher than "
         + "upstream breaker B6 (6 A)",
     )
   })
@@ -220,42 +244,20 @@ test "coordination.csv is refused if its headings are swapped" with scenarios {
 
 test "an upside-down pair is a mistake even if no run would use it" with scenarios {
   runs: List<Str> = ["main,supply,10,30,conduit,30,0", "lamp,main,10,5,conduit,30,0"]
-  expect_with_rows(
-    runs,
-    "coordination.csv",
-    "B6,B16\nB16,B32\n",
-    refusal(
-      2,
-      "coordination.csv, line 4: downstream breaker B16 (16 A) is rated higher than "
-        + "upstream breaker B6 (6 A)",
-    ),
-  )
+  rows = office_plus(coordination: "B6,B16\nB16,B32\n")
+  message = "coordination.csv, line 13: downstream breaker B16 (16 A) is rated higher than "
+    + "upstream breaker B6 (6 A)"
+  expect_outcome(runs_sheet(runs), refusal(2, message), rows)
 }
 
 test "a pair may have equal ratings, or the same breaker twice" with scenarios {
   runs = runs_sheet(["main,supply,10,30,conduit,30,0", "oven,main,10,28,conduit,30,0"])
-  with_files(runs, TableRows { ..sound_tables, coordination: "S32,B32\nB6,B6\n" }, () => {
+  with_files(runs, TableRows { ..office_tables, coordination: "C32,B32\nB6,B6\n" }, () => {
     expect run_command("{command} 9.2V --csv") == csv_schedule("""
-      main,supply,6,S32,30,32,38.00,2.190,breaker rating
+      main,supply,6,C32,30,32,38.00,2.190,breaker rating
       oven,main,6,B32,28,32,38.00,4.234,breaker rating
 
       """)
-  })
-}
-
-const office_tables = TableRows {
-  cables: "conduit,1.5,16.5,29\nconduit,2.5,23,18\nconduit,4,30,11\nconduit,6,38,7.3\n"
-    + "conduit,10,52,4.4\nconduit,16,69,2.8\n",
-  temperature: "*,10,30,1\n*,41,45,0.79\n",
-  grouping: "*,0,0,1\n",
-  breakers: "B6,6\nB16,16\nC16,16\nB20,20\nB32,32\nC32,32\nC40,40\nC63,63\n",
-  coordination: "C40,B6\nC40,B16\nC40,C16\nC40,B20\n"
-    + "C63,B6\nC63,B16\nC63,C16\nC63,B20\nC63,B32\nC63,C32\n",
-}
-
-fn expect_restricted(runs: [Str], expected: CommandResult, rows: TableRows = office_tables) {
-  with_files(restricted_sheet(runs), rows, () => {
-    expect run_command("{command} 9.2V --csv") == expected
   })
 }
 
@@ -266,13 +268,16 @@ test "other runs make up for a restricted one, above or below it" with scenarios
     "west,supply,40,30,conduit,30,0,,,,",
     "fan,west,30,15,conduit,30,0,,,5,",
   ]
-  expect_restricted(runs, csv_schedule("""
-    east,supply,16,C40,30,40,69.00,3.360,fixed size
-    pump,east,4,B16,15,16,30.00,8.310,voltage drop to pump
-    west,supply,16,C40,30,40,69.00,3.360,voltage drop to fan (breaker raised to coordinate)
-    fan,west,4,B16,15,16,30.00,8.310,voltage drop to fan
+  expect_outcome(
+    restricted_sheet(runs),
+    csv_schedule("""
+      east,supply,16,C40,30,40,69.00,3.360,fixed size
+      pump,east,4,B16,15,16,30.00,8.310,voltage drop to pump
+      west,supply,16,C40,30,40,69.00,3.360,voltage drop to fan (breaker raised to coordinate)
+      fan,west,4,B16,15,16,30.00,8.310,voltage drop to fan
 
-    """))
+      """),
+  )
 }
 
 test "a minimum decides only if the next smaller size is below it" with scenarios {
@@ -282,18 +287,23 @@ test "a minimum decides only if the next smaller size is below it" with scenario
     "heater,supply,10,19,conduit,30,0,,2.5,,",
     "oven,supply,10,28,conduit,30,0,,2.5,6,",
   ]
-  expect_restricted(runs, csv_schedule("""
-    sockets,supply,2.5,B6,5,6,23.00,0.900,minimum size
-    lights,supply,1.5,B6,5,6,16.50,1.450,smallest size
-    heater,supply,2.5,B20,19,20,23.00,3.420,minimum size
-    oven,supply,6,B32,28,32,38.00,2.044,breaker rating
+  expect_outcome(
+    restricted_sheet(runs),
+    csv_schedule("""
+      sockets,supply,2.5,B6,5,6,23.00,0.900,minimum size
+      lights,supply,1.5,B6,5,6,16.50,1.450,smallest size
+      heater,supply,2.5,B20,19,20,23.00,3.420,minimum size
+      oven,supply,6,B32,28,32,38.00,2.044,breaker rating
 
-    """))
+      """),
+  )
 }
 
 test "a fixed size below the minimum is a mistake on its line" with scenarios {
-  expect_restricted(
-    ["hall,supply,10,5,conduit,30,0,,,,", "shed,supply,10,5,conduit,30,0,2.5,4,,"],
+  expect_outcome(
+    restricted_sheet([
+      "hall,supply,10,5,conduit,30,0,,,,", "shed,supply,10,5,conduit,30,0,2.5,4,,",
+    ]),
     refusal(2, "runs.csv, line 3: fixed_size_mm2 is below min_size_mm2"),
   )
 }
@@ -306,7 +316,7 @@ test "a blank cell doesn't stop the runs that rule out its size" with scenarios 
     shed,supply,4,B6,5,6,30.00,0.550,fixed size
 
     """)
-  expect_restricted(runs, expected, rows)
+  expect_outcome(restricted_sheet(runs), expected, rows)
 }
 
 test "a run gets the lowest of its listed breakers, which doesn't count as raised" with scenarios {
@@ -316,48 +326,47 @@ test "a run gets the lowest of its listed breakers, which doesn't count as raise
     "sockets,board,10,10,conduit,30,0,,,,B32",
     "fridge,board,10,2,conduit,30,0,,,,C16;B16;C16",
   ]
-  expect_restricted(runs, csv_schedule("""
-    board,supply,16,C63,30,63,69.00,0.840,fixed size (breaker raised to coordinate)
-    motor,board,1.5,C16,14,16,16.50,4.900,smallest size
-    sockets,board,6,B32,10,32,38.00,1.570,breaker rating
-    fridge,board,1.5,B16,2,16,16.50,1.420,smallest size
+  expect_outcome(
+    restricted_sheet(runs),
+    csv_schedule("""
+      board,supply,16,C63,30,63,69.00,0.840,fixed size (breaker raised to coordinate)
+      motor,board,1.5,C16,14,16,16.50,4.900,smallest size
+      sockets,board,6,B32,10,32,38.00,1.570,breaker rating
+      fridge,board,1.5,B16,2,16,16.50,1.420,smallest size
 
-    """))
+      """),
+  )
 }
 
 test "an unknown breaker is refused even if another in the list would do" with scenarios {
-  expect_restricted(["motor,supply,10,14,conduit,30,0,,,,C16;D16"], refusal(1, """
-    there is no schedule, because:
-      run motor: its allowed_breakers lists D16, which isn't in breakers.csv
-    """))
+  expect_outcome(
+    restricted_sheet(["motor,supply,10,14,conduit,30,0,,,,C16;D16"]),
+    refusal(1, """
+      there is no schedule, because:
+        run motor: its allowed_breakers lists D16, which isn't in breakers.csv
+      """),
+  )
 }
 
 test "a fixed size is refused if it can't carry its breaker after derating" with scenarios {
-  expect_restricted(["loft,supply,10,19,conduit,45,0,2.5,,,B20"], refusal(1, """
-    there is no schedule, because:
-      run loft: its load of 19 A needs a 20 A breaker, but no allowed cable carries more than 18.17 A after derating; 4 mm² would carry it
-    """))
+  expect_outcome(
+    restricted_sheet(["loft,supply,10,19,conduit,45,0,2.5,,,B20"]),
+    refusal(1, """
+      there is no schedule, because:
+        run loft: its load of 19 A needs a 20 A breaker, but no allowed cable carries more than 18.17 A after derating; 4 mm² would carry it
+      """),
+  )
 }
 
 test "an outlet that's over the limit says which cable to look at" with scenarios {
   runs: List<Str> = ["riser,supply,60,35,conduit,30,0,10,,,", "pump,riser,10,15,conduit,30,0,,,4,"]
-  expect_restricted(runs, refusal(1, """
-    there is no schedule, because:
-      run pump: the drop from the supply is 10.890 V with the best allowed cables all the way, and the limit is 9.2 V; the size allowed for riser costs the most drop
-    """))
-}
-
-const board_tables = TableRows {
-  ..office_tables,
-  temperature: "*,10,30,1\n",
-  breakers: "B6,6\nB16,16\nB20,20\nB32,32\nC40,40\nC63,63\n",
-  coordination: "C40,B6\nC40,B16\nC40,B20\nC63,B6\nC63,B16\nC63,B20\nC63,B32\nC63,C40\n",
-}
-
-fn expect_board(runs: [Str], expected: CommandResult) {
-  with_files(runs_sheet(runs), board_tables, () => {
-    expect run_command("{command} 9.2V --csv") == expected
-  })
+  expect_outcome(
+    restricted_sheet(runs),
+    refusal(1, """
+      there is no schedule, because:
+        run pump: the drop from the supply is 10.890 V with the best allowed cables all the way, and the limit is 9.2 V; the size allowed for riser costs the most drop
+      """),
+  )
 }
 
 test "a load that's added up is printed like any other" with scenarios {
@@ -375,9 +384,7 @@ test "a load that's added up is printed like any other" with scenarios {
     The worst drop is 5.679 V, at sockets. The limit is 9.2 V.
 
     """
-  with_files(runs_sheet(runs), board_tables, () => {
-    expect run_command("{command} 9.2V") == CommandResult { stdout }
-  })
+  expect_outcome(runs_sheet(runs), CommandResult { stdout }, options: "9.2V")
 }
 
 test "sums of sums aren't rounded, whatever the order of the rows" with scenarios {
@@ -389,15 +396,18 @@ test "sums of sums aren't rounded, whatever the order of the rows" with scenario
     "oven,main,10,26,conduit,30,0",
     "sockets,board,10,14,conduit,30,0",
   ]
-  expect_board(runs, csv_schedule("""
-    main,supply,16,C63,62.0001,63,69.00,1.737,load
-    board,main,10,C40,36.0001,40,52.00,3.321,breaker rating
-    lights,board,1.5,B6,3.0001,6,16.50,4.191,smallest size
-    heater,board,2.5,B20,19,20,23.00,6.741,load
-    sockets,board,1.5,B16,14,16,16.50,7.381,smallest size
-    oven,main,6,B32,26,32,38.00,3.635,breaker rating
+  expect_outcome(
+    runs_sheet(runs),
+    csv_schedule("""
+      main,supply,16,C63,62.0001,63,69.00,1.737,load
+      board,main,10,C40,36.0001,40,52.00,3.321,breaker rating
+      lights,board,1.5,B6,3.0001,6,16.50,4.191,smallest size
+      heater,board,2.5,B20,19,20,23.00,6.741,load
+      sockets,board,1.5,B16,14,16,16.50,7.381,smallest size
+      oven,main,6,B32,26,32,38.00,3.635,breaker rating
 
-    """))
+      """),
+  )
 }
 
 test "a load that's written for diversity counts towards the run above" with scenarios {
@@ -408,14 +418,17 @@ test "a load that's written for diversity counts towards the run above" with sce
     "dryer,board,10,19,conduit,30,0",
     "oven,main,10,28,conduit,30,0",
   ]
-  expect_board(runs, csv_schedule("""
-    main,supply,16,C63,63,63,69.00,1.764,load
-    board,main,10,C40,35,40,52.00,3.304,breaker rating
-    heater,board,2.5,B20,19,20,23.00,6.724,load
-    dryer,board,2.5,B20,19,20,23.00,6.724,load
-    oven,main,6,B32,28,32,38.00,3.808,breaker rating
+  expect_outcome(
+    runs_sheet(runs),
+    csv_schedule("""
+      main,supply,16,C63,63,63,69.00,1.764,load
+      board,main,10,C40,35,40,52.00,3.304,breaker rating
+      heater,board,2.5,B20,19,20,23.00,6.724,load
+      dryer,board,2.5,B20,19,20,23.00,6.724,load
+      oven,main,6,B32,28,32,38.00,3.808,breaker rating
 
-    """))
+      """),
+  )
 }
 
 test "a feeder's drop goes by its sum" with scenarios {
@@ -424,12 +437,15 @@ test "a feeder's drop goes by its sum" with scenarios {
     "pump,shed,5,19,conduit,30,0",
     "fan,shed,5,16,conduit,30,0",
   ]
-  expect_board(runs, csv_schedule("""
-    shed,supply,16,C40,35,40,69.00,5.880,voltage drop to fan
-    pump,shed,2.5,B20,19,20,23.00,7.590,load
-    fan,shed,1.5,B16,16,16,16.50,8.200,smallest size
+  expect_outcome(
+    runs_sheet(runs),
+    csv_schedule("""
+      shed,supply,16,C40,35,40,69.00,5.880,voltage drop to fan
+      pump,shed,2.5,B20,19,20,23.00,7.590,load
+      fan,shed,1.5,B16,16,16,16.50,8.200,smallest size
 
-    """))
+      """),
+  )
 }
 
 test "a written 0 stands, with a warning about its branch's sum" with scenarios {
@@ -448,7 +464,7 @@ test "a written 0 stands, with a warning about its branch's sum" with scenarios 
     """)
   stderr =
     "cable-schedule: warning: run main has a load of 0 A, but its branch board alone draws 33.5 A\n"
-  expect_board(runs, CommandResult { ..printed, stderr })
+  expect_outcome(runs_sheet(runs), CommandResult { ..printed, stderr })
 }
 
 test "a sum that no breaker covers is refused" with scenarios {
@@ -458,10 +474,13 @@ test "a sum that no breaker covers is refused" with scenarios {
     "dryer,board,10,19,conduit,30,0",
     "oven,board,10,28,conduit,30,0",
   ]
-  expect_board(runs, refusal(1, """
-    there is no schedule, because:
-      run board: no breaker is rated for its load of 66 A
-    """))
+  expect_outcome(
+    runs_sheet(runs),
+    refusal(1, """
+      there is no schedule, because:
+        run board: no breaker is rated for its load of 66 A
+      """),
+  )
 }
 
 test "a new circuit that overloads an installed feeder is refused" with scenarios {
@@ -475,7 +494,7 @@ test "a new circuit that overloads an installed feeder is refused" with scenario
     there is no schedule, because:
       run board: none of its allowed_breakers is rated for its load of 43.5 A
     """)
-  expect_restricted(runs, expected, board_tables)
+  expect_outcome(restricted_sheet(runs), expected)
 }
 
 test "a blank load gives the same answer as its sum written in" (seed: Int) with scenarios {
@@ -489,54 +508,41 @@ test "a blank load gives the same answer as its sum written in" (seed: Int) with
   })
 }
 
-const plant_tables = TableRows {
-  ..board_tables,
-  cables: board_tables.cables + "conduit,25,112,1.75\nconduit,35,138,1.25\nconduit,50,168,0.93\n",
-  breakers: board_tables.breakers + "M100,100\n",
-  coordination: board_tables.coordination + "M100,B6\nB6,B6\n",
-}
-
 fn warned(warnings: [Text], outcome: CommandResult) -> CommandResult {
   lines = warnings.map(warning => "cable-schedule: warning: {warning}\n")
   CommandResult { ..outcome, stderr: lines.join("") + outcome.stderr }
 }
 
-fn expect_with_tables(runs: [Str], rows: TableRows, expected: CommandResult) {
-  with_files(runs_sheet(runs), rows, () => {
-    expect run_command("{command} 9.2V --csv") == expected
-  })
-}
-
 test "a capacity that's out of order is used, with a warning" with scenarios {
-  rows = TableRows { ..plant_tables, cables: plant_tables.cables.replace("16.5", "165") }
+  rows = TableRows { ..office_tables, cables: office_tables.cables.replace("16.5", "165") }
   expected = warned(
     ["cables.csv, line 2: capacity_a is above that of the next larger size, on line 3"],
     csv_schedule("a,supply,1.5,B32,28,32,165.00,4.060,smallest size\n"),
   )
-  expect_with_tables(["a,supply,5,28,conduit,30,0"], rows, expected)
+  expect_outcome(runs_sheet(["a,supply,5,28,conduit,30,0"]), expected, rows)
 }
 
 test "a drop that's out of order gets a warning past a blank, and with a refusal" with scenarios {
   unused = "clipped,4,36,11\nclipped,2.5,,18\nclipped,1.5,19,2.9\n"
-  rows = TableRows { ..plant_tables, cables: plant_tables.cables + unused }
+  rows = office_plus(cables: unused)
   expected = warned(
-    ["cables.csv, line 13: mv_per_a_m is below that of the next larger size, on line 11"],
+    ["cables.csv, line 10: mv_per_a_m is below that of the next larger size, on line 8"],
     refusal(1, """
       there is no schedule, because:
         run a: temperature.csv has no factor for 60 °C by method conduit
       """),
   )
-  expect_with_tables(["a,supply,5,19,conduit,60,0"], rows, expected)
+  expect_outcome(runs_sheet(["a,supply,5,19,conduit,60,0"]), expected, rows)
 }
 
 test "a factor that's out of order is used, with one warning" with scenarios {
   temperature = "*,10,30,1\nconduit,31,35,0.94\nconduit,36,40,0.87\nconduit,41,45,1.79\n"
-  rows = TableRows { ..plant_tables, temperature }
+  rows = TableRows { ..office_tables, temperature }
   expected = warned(
     ["temperature.csv, line 5: factor is above that of a lower range, on line 2"],
     csv_schedule("a,supply,1.5,B20,19,20,29.53,1.653,smallest size\n"),
   )
-  expect_with_tables(["a,supply,3,19,conduit,45,0"], rows, expected)
+  expect_outcome(runs_sheet(["a,supply,3,19,conduit,45,0"]), expected, rows)
 }
 
 test "rows that are out of order come by table and line, and not with a mistake" with scenarios {
@@ -566,7 +572,7 @@ test "rows that are out of order come by table and line, and not with a mistake"
 }
 
 // A blank feeder and its two branches, which have these notes.
-fn expect_with_notes(first: Str, second: Str, expected: CommandResult) {
+fn runs_with_notes(first: Str, second: Str) -> Sheet {
   text = """
     run,fed_from,length_m,load_a,method,ambient_c,bundled_with,note
     m,supply,5,,conduit,30,0,PVC
@@ -574,27 +580,24 @@ fn expect_with_notes(first: Str, second: Str, expected: CommandResult) {
     b,m,5,28,conduit,30,0,{second}
 
     """
-  expect_with_file(text, expected)
-}
-
-fn expect_with_file(text: Str, expected: CommandResult) {
-  with_files(Sheet { name: "runs.csv", text }, plant_tables, () => {
-    expect run_command("{command} 9.2V --csv") == expected
-  })
+  runs_file(text)
 }
 
 test "two ditto marks are a mistake, and don't swallow a run" with scenarios {
   expected = refusal(2, "runs.csv, line 3: a quoted cell seems to hold a whole row")
-  expect_with_notes(`"`, `"`, expected)
+  expect_outcome(runs_with_notes(`"`, `"`), expected)
 }
 
 test "a note may have a line break or a row's worth of commas" with scenarios {
-  expect_with_notes("\"rooms 1,2,3,4\nand 5,6,7,8\"", `"rooms 1,2,3,4,5,6,7,8,9"`, csv_schedule("""
-    m,supply,16,C63,47,63,69.00,0.658,breaker rating
-    a,m,2.5,B20,19,20,23.00,2.368,load
-    b,m,6,B32,28,32,38.00,1.680,breaker rating
+  expect_outcome(
+    runs_with_notes("\"rooms 1,2,3,4\nand 5,6,7,8\"", `"rooms 1,2,3,4,5,6,7,8,9"`),
+    csv_schedule("""
+      m,supply,16,C63,47,63,69.00,0.658,breaker rating
+      a,m,2.5,B20,19,20,23.00,2.368,load
+      b,m,6,B32,28,32,38.00,1.680,breaker rating
 
-    """))
+      """),
+  )
 }
 
 test "ditto marks on any two lines of any file are a mistake on the first" with scenarios {
@@ -646,6 +649,12 @@ test "runs below a fixed main that takes most of the limit get the least copper"
     "r{at + 1},{fed_from},10,{written(50_000 - 2500 * at)},conduit,30,0,,,,"
   })
 
+  runs = restricted_sheet(["main,supply,48,100,conduit,30,0,25,,,", chain.join("\n")])
+  rows = office_plus(
+    cables: "conduit,25,112,1.75\nconduit,35,138,1.25\nconduit,50,168,0.93\n",
+    breakers: "M100,100\n",
+    coordination: "M100,B6\nB6,B6\n",
+  )
   expected = csv_schedule("""
     main,supply,25,M100,100,100,112.00,8.400,fixed size
     r1,main,35,B6,5,6,138.00,8.463,voltage drop to r20
@@ -670,11 +679,7 @@ test "runs below a fixed main that takes most of the limit get the least copper"
     r20,r19,6,B6,0.25,6,38.00,9.200,voltage drop to r20
 
     """)
-  expect_restricted(
-    ["main,supply,48,100,conduit,30,0,25,,,", chain.join("\n")],
-    expected,
-    plant_tables,
-  )
+  expect_outcome(runs, expected, rows)
 }
 
 test "a mistake is on its own line below a heading that ends in a line break" with scenarios {
@@ -686,11 +691,14 @@ test "a mistake is on its own line below a heading that ends in a line break" wi
 
     """
   message = "runs.csv, line 4: length_m: must be a number with at most 4 decimal places"
-  expect_with_file(text, refusal(2, message))
+  expect_outcome(runs_file(text), refusal(2, message))
 }
 
 test "a file with no runs is reported on its header's own line" with scenarios {
-  expect_with_file("\n\n{runs_sheet([]).text}", refusal(2, "runs.csv, line 3: there are no runs"))
+  expect_outcome(
+    runs_file("\n\n{runs_sheet([]).text}"),
+    refusal(2, "runs.csv, line 3: there are no runs"),
+  )
 }
 
 // Adds `count` to every line number in the text.

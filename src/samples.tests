@@ -27,6 +27,9 @@ pub fn TableRows.sheets(self) -> Sheets {
 
 pub fn TableRows.read(self, runs: [Run] = []) -> Tables { tables.read(@sheets(), runs) }
 
+// The text has its own header.
+pub fn runs_file(text: Str) -> Sheet { Sheet { name: "runs.csv", text } }
+
 const run_columns = "run,fed_from,length_m,load_a,method,ambient_c,bundled_with"
 
 pub fn runs_sheet(runs: [Str]) -> Sheet { sheet("runs.csv", run_columns, runs.join("\n")) }

@@ -1,14 +1,14 @@
-import ./samples { mistake_from }
+import ./samples { mistake_from, runs_file }
 
 const header = "run,fed_from,length_m,load_a,method,ambient_c,bundled_with\n"
 
 // Each link is "run,fed_from".
 fn linked(links: [Str]) -> Wiring {
-  read(Sheet { name: "runs.csv", text: header + links.map(link => "{link},1,1,C,30,0\n").join("") })
+  read(runs_file(header + links.map(link => "{link},1,1,C,30,0\n").join("")))
 }
 
 test "each column goes to its field" {
-  expect read(Sheet { name: "runs.csv", text: header + "oven,supply,12.5,28,B,-5,2\n" }).runs == [
+  expect read(runs_file(header + "oven,supply,12.5,28,B,-5,2\n")).runs == [
     Run {
       name: "oven",
       feeder: none,
@@ -77,7 +77,7 @@ test "a feeder may have less load than its branches together" {
 // Reads one run, which has these columns after the usual ones.
 fn restricted(columns: Str, cells: Str) -> Restrictions {
   text = "{header.trim()},{columns}\na,supply,1,1,C,30,0,{cells}\n"
-  read(Sheet { name: "runs.csv", text }).runs[0].restrictions
+  read(runs_file(text)).runs[0].restrictions
 }
 
 const size_columns = "fixed_size_mm2,min_size_mm2,max_size_mm2"
@@ -144,7 +144,7 @@ test "an optional column may only appear once, even if it's blank" {
 fn loads_in(rows: [Str]) -> Text {
   text = "run,fed_from,load_a,length_m,method,ambient_c,bundled_with\n"
     + rows.map(row => "{row},1,C,30,0\n").join("")
-  wiring = read(Sheet { name: "runs.csv", text })
+  wiring = read(runs_file(text))
   wiring.runs.map(run => "{run.name} {number_text(run.load)}").join(", ")
 }
 
@@ -192,7 +192,7 @@ test "a load that isn't a number doesn't count as blank" {
 
 test "the column of loads is still required" {
   text = header.replace("load_a,", "") + "a,supply,1,C,30,0\n"
-  expect read(Sheet { name: "runs.csv", text }) fails sheet.Mistake {
+  expect read(runs_file(text)) fails sheet.Mistake {
     line: 1,
     message: "there's no column called load_a",
     ..,
