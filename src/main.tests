@@ -1,4 +1,5 @@
-// These tests run the real main on a simulated machine.
+// These tests run the real main on a simulated machine. The helpers come first, and then the tests
+// by subject.
 import random
 import server/scenarios { CommandResult, run_command, start_command, write_file }
 import ./drafts { Draft, written }
@@ -6,7 +7,13 @@ import ./model
 import ./samples { TableRows, mistake_text, restricted_sheet, runs_file, runs_sheet }
 import ./sheet { Sheet }
 
+// ## Running the command
+
 const command = "runs.csv --tables t --max-drop"
+
+const file_names: [Str] = [
+  "runs", "t/cables", "t/temperature", "t/grouping", "t/breakers", "t/coordination",
+]
 
 fn with_files(wiring: Sheet, rows: TableRows, scene: fn()) {
   sheets = rows.sheets()
@@ -64,9 +71,24 @@ fn expect_outcome(
   with_files(runs, rows, () => { expect run_command("{command} {options}") == expected })
 }
 
+// ## What it may answer
+
+fn csv_schedule(rows: Str) -> CommandResult {
+  header =
+    "run,fed_from,size_mm2,breaker,load_a,rating_a,derated_capacity_a,total_drop_v,decided_by"
+  CommandResult { stdout: "{header}\n{rows}" }
+}
+
 fn refusal(exit_code: u8, message: Str) -> CommandResult {
   CommandResult { exit_code, stderr: "cable-schedule: {message}\n" }
 }
+
+fn warned(warnings: [Text], outcome: CommandResult) -> CommandResult {
+  lines = warnings.map(warning => "cable-schedule: warning: {warning}\n")
+  CommandResult { ..outcome, stderr: lines.join("") + outcome.stderr }
+}
+
+// ## The whole job
 
 test "prints the schedule" with scenarios {
   stdout = """
@@ -82,16 +104,6 @@ test "prints the schedule" with scenarios {
     expect run_command("{command} 2% --voltage 230") == CommandResult { stdout }
     expect run_command("{command} 4.6V --csv").stdout
       .ends_with("\nlamp,main,2.5,B16,10,16,27.00,3.900,voltage drop to lamp\n")
-  })
-}
-
-test "names the runs and prints no schedule if a value is missing" with scenarios {
-  with_runs(["main,supply,1,30,C,31,0", "lamp,main,1,10,C,30,2"], () => {
-    expect run_command("{command} 5V") == refusal(1, """
-      there is no schedule, because:
-        run main: temperature.csv has no factor for 31 °C by method C
-        run lamp: grouping.csv has no factor for a cable bundled with 2 by method C
-      """)
   })
 }
 
@@ -118,38 +130,6 @@ test "the command says what the model does" (seed: Int) with scenarios {
     }
   })
 }
-
-test "warns of a feeder with less load than one of its branches" with scenarios {
-  with_runs(["main,supply,1,5,C,30,0", "a,main,1,6,C,30,0", "b,main,1,9.5,C,30,0"], () => {
-    outcome = run_command("{command} 5V")
-    expect outcome.exit_code == 0 and outcome.stdout.starts_with("Run")
-    expect outcome.stderr
-      == "cable-schedule: warning: run main has a load of 5 A, but its branch b alone draws 9.5 A\n"
-  })
-}
-
-test "says where the input is wrong" with scenarios {
-  with_house(() => {
-    expect run_command("x.csv --tables t --max-drop 5V")
-      == refusal(2, `"x.csv": no such file or folder`)
-    expect run_command("runs.csv --tables u --max-drop 5V")
-      == refusal(2, `"u/cables.csv": no such file or folder`)
-    unitless = run_command("{command} 5")
-    expect unitless.exit_code == 2 and unitless.stderr.contains("as in 9.2V or 4%")
-
-    expect run_command("runs.csv --tables t").exit_code == 2
-
-    write_file("t/breakers.csv", "breaker,rating_a\nB6,six\n")
-    expect run_command("{command} 5V") == refusal(
-      2,
-      "breakers.csv, line 2: rating_a: must be a number with at most 4 decimal places",
-    )
-  })
-}
-
-const file_names: [Str] = [
-  "runs", "t/cables", "t/temperature", "t/grouping", "t/breakers", "t/coordination",
-]
 
 // Changes one byte of one file, or truncates the file there.
 test "damaged input gives a schedule or a reason, and never both" (
@@ -178,13 +158,170 @@ test "a reader that goes away ends the tool with 141" with scenarios {
   })
 }
 
-const loft = "loft,supply,10,14,conduit,48,0"
+// ## Options
 
-fn csv_schedule(rows: Str) -> CommandResult {
-  header =
-    "run,fed_from,size_mm2,breaker,load_a,rating_a,derated_capacity_a,total_drop_v,decided_by"
-  CommandResult { stdout: "{header}\n{rows}" }
+test "an option with a value can't be given twice, even if the values agree" with scenarios {
+  (option, value) = each(
+    ("--max-drop", "90V"),
+    ("--max-drop", "9.2V"),
+    ("--voltage", "400"),
+    ("--voltage", "230"),
+    ("--tables", "u"),
+    ("--tables", "t"),
+  )
+  again = "{option}{each(" ", "=")}{value}"
+  once = "{command} 9.2V --voltage 230 --csv"
+  with_house(() => {
+    for outcome in [run_command("{once} {again}"), run_command("{again} {once}")] {
+      expect outcome.exit_code == 2 and outcome.stdout == ""
+      expect outcome.stderr.contains("{option} was given twice")
+    }
+  })
 }
+
+test "--csv may be given twice" with scenarios {
+  with_house(() => {
+    expect run_command("{command} 5V --csv --csv") == run_command("{command} 5V --csv")
+  })
+}
+
+// ## Mistakes and their lines
+
+test "says where the input is wrong" with scenarios {
+  with_house(() => {
+    expect run_command("x.csv --tables t --max-drop 5V")
+      == refusal(2, `"x.csv": no such file or folder`)
+    expect run_command("runs.csv --tables u --max-drop 5V")
+      == refusal(2, `"u/cables.csv": no such file or folder`)
+    unitless = run_command("{command} 5")
+    expect unitless.exit_code == 2 and unitless.stderr.contains("as in 9.2V or 4%")
+
+    expect run_command("runs.csv --tables t").exit_code == 2
+
+    write_file("t/breakers.csv", "breaker,rating_a\nB6,six\n")
+    expect run_command("{command} 5V") == refusal(
+      2,
+      "breakers.csv, line 2: rating_a: must be a number with at most 4 decimal places",
+    )
+  })
+}
+
+test "a mistake is on its own line below a heading that ends in a line break" with scenarios {
+  text = """
+    run,fed_from,length_m,"load_a
+    ",method,ambient_c,bundled_with
+    a,supply,5,19,conduit,30,0
+    b,supply,x,19,conduit,30,0
+
+    """
+  message = "runs.csv, line 4: length_m: must be a number with at most 4 decimal places"
+  expect_outcome(runs_file(text), refusal(2, message))
+}
+
+test "a file with no runs is reported on its header's own line" with scenarios {
+  expect_outcome(
+    runs_file("\n\n{runs_sheet([]).text}"),
+    refusal(2, "runs.csv, line 3: there are no runs"),
+  )
+}
+
+// Adds `count` to every line number in the text.
+fn moved_down(text: Str, count: Int) -> Text {
+  var parts = text.split_text(" line ").map(part => copy part)
+  for edit part in parts[1..] {
+    end = part.skip(0, ascii_set("0123456789"))
+    part = "{count + (part[..end].to_int() else panic("it's a line number"))}{part[end..]}"
+  }
+
+  parts.join(" line ")
+}
+
+test "line breaks in any headings move each line number of a message down" (seed: Int)
+    with scenarios {
+  draft = each(Draft.jumbled(seed), Draft.careless(seed), Draft {
+    ..Draft(seed),
+    runs: Draft(seed).runs + Draft(seed).runs,
+  })
+
+  var rng = random.new(seed)
+  with_files(draft.runs_file(), draft.table_rows(), () => {
+    plain = run_command("{command} 5V")
+    for name in file_names {
+      text = scenarios.read_file("{name}.csv") else panic("it was written")
+      (header, some(rows)) = text.cut('\n') else panic("it has a header")
+      var headings = header.split(',').map(heading => copy heading)
+      at = rng.below(headings.size)
+      headings[at] = "\"\n{headings[at]}\r\n\""
+      write_file("{name}.csv", "{headings.join(",")}\n{rows}")
+    }
+
+    expect run_command("{command} 5V")
+      == CommandResult { ..plain, stderr: moved_down(plain.stderr, 2) }
+  })
+}
+
+// ## Ditto marks
+
+// A blank feeder and its two branches, which have these notes.
+fn runs_with_notes(first: Str, second: Str) -> Sheet {
+  text = """
+    run,fed_from,length_m,load_a,method,ambient_c,bundled_with,note
+    m,supply,5,,conduit,30,0,PVC
+    a,m,5,19,conduit,30,0,{first}
+    b,m,5,28,conduit,30,0,{second}
+
+    """
+  runs_file(text)
+}
+
+test "two ditto marks are a mistake, and don't swallow a run" with scenarios {
+  expected = refusal(2, "runs.csv, line 3: a quoted cell seems to hold a whole row")
+  expect_outcome(runs_with_notes(`"`, `"`), expected)
+}
+
+test "a note may have a line break or a row's worth of commas" with scenarios {
+  expect_outcome(
+    runs_with_notes("\"rooms 1,2,3,4\nand 5,6,7,8\"", `"rooms 1,2,3,4,5,6,7,8,9"`),
+    csv_schedule("""
+      m,supply,16,C63,47,63,69.00,0.658,breaker rating
+      a,m,2.5,B20,19,20,23.00,2.368,load
+      b,m,6,B32,28,32,38.00,1.680,breaker rating
+
+      """),
+  )
+}
+
+test "ditto marks on any two lines of any file are a mistake on the first" with scenarios {
+  path = "{file_names[each(0..file_names.size)]}.csv"
+  with_house(() => {
+    sound = scenarios.read_file(path) else panic("it was written")
+    lines = sound.lines()
+    for second in 1..lines.size {
+      for first in 0..second {
+        var noted = lines.map(line => "{line},")
+        for at in [first, second] { noted[at] += `"` }
+        write_file(path, noted.join("\n"))
+        place = "{path.trim_prefix("t/")}, line {first + 1}"
+        expect run_command("{command} 5V")
+          == refusal(2, "{place}: a quoted cell seems to hold a whole row")
+      }
+    }
+  })
+}
+
+// ## Factors
+
+test "names the runs and prints no schedule if a value is missing" with scenarios {
+  with_runs(["main,supply,1,30,C,31,0", "lamp,main,1,10,C,30,2"], () => {
+    expect run_command("{command} 5V") == refusal(1, """
+      there is no schedule, because:
+        run main: temperature.csv has no factor for 31 °C by method C
+        run lamp: grouping.csv has no factor for a cable bundled with 2 by method C
+      """)
+  })
+}
+
+const loft = "loft,supply,10,14,conduit,48,0"
 
 test "a blank factor for a method isn't replaced by the one for all methods" with scenarios {
   rows = office_plus(temperature: "conduit,46,50,\n")
@@ -230,6 +367,8 @@ test "a run is still named if its method has factors but no cables" with scenari
   expect_outcome(runs_sheet(["pump,supply,10,5,buried,30,0"]), expected, rows)
 }
 
+// ## Coordination
+
 test "coordination.csv is refused if its headings are swapped" with scenarios {
   runs = runs_sheet(["main,supply,10,30,conduit,30,0", "lamp,main,10,5,conduit,30,0"])
   with_files(runs, office_tables, () => {
@@ -260,6 +399,8 @@ test "a pair may have equal ratings, or the same breaker twice" with scenarios {
       """)
   })
 }
+
+// ## Restricted sizes and breakers
 
 test "other runs make up for a restricted one, above or below it" with scenarios {
   runs: List<Str> = [
@@ -308,6 +449,16 @@ test "a fixed size below the minimum is a mistake on its line" with scenarios {
   )
 }
 
+test "a fixed size is refused if it can't carry its breaker after derating" with scenarios {
+  expect_outcome(
+    restricted_sheet(["loft,supply,10,19,conduit,45,0,2.5,,,B20"]),
+    refusal(1, """
+      there is no schedule, because:
+        run loft: its load of 19 A needs a 20 A breaker, but no allowed cable carries more than 18.17 A after derating; 4 mm² would carry it
+      """),
+  )
+}
+
 test "a blank cell doesn't stop the runs that rule out its size" with scenarios {
   rows = TableRows { ..office_tables, cables: office_tables.cables.replace("16,69", "16,") }
   runs: List<Str> = ["hall,supply,10,19,conduit,30,0,,,10,", "shed,supply,10,5,conduit,30,0,4,,,"]
@@ -348,16 +499,6 @@ test "an unknown breaker is refused even if another in the list would do" with s
   )
 }
 
-test "a fixed size is refused if it can't carry its breaker after derating" with scenarios {
-  expect_outcome(
-    restricted_sheet(["loft,supply,10,19,conduit,45,0,2.5,,,B20"]),
-    refusal(1, """
-      there is no schedule, because:
-        run loft: its load of 19 A needs a 20 A breaker, but no allowed cable carries more than 18.17 A after derating; 4 mm² would carry it
-      """),
-  )
-}
-
 test "an outlet that's over the limit says which cable to look at" with scenarios {
   runs: List<Str> = ["riser,supply,60,35,conduit,30,0,10,,,", "pump,riser,10,15,conduit,30,0,,,4,"]
   expect_outcome(
@@ -368,6 +509,47 @@ test "an outlet that's over the limit says which cable to look at" with scenario
       """),
   )
 }
+
+test "runs below a fixed main that takes most of the limit get the least copper" with scenarios {
+  chain = List.filled_by(20, at => {
+    fed_from = if at == 0 { "main" } else { "r{at}" }
+    "r{at + 1},{fed_from},10,{written(50_000 - 2500 * at)},conduit,30,0,,,,"
+  })
+
+  runs = restricted_sheet(["main,supply,48,100,conduit,30,0,25,,,", chain.join("\n")])
+  rows = office_plus(
+    cables: "conduit,25,112,1.75\nconduit,35,138,1.25\nconduit,50,168,0.93\n",
+    breakers: "M100,100\n",
+    coordination: "M100,B6\nB6,B6\n",
+  )
+  expected = csv_schedule("""
+    main,supply,25,M100,100,100,112.00,8.400,fixed size
+    r1,main,35,B6,5,6,138.00,8.463,voltage drop to r20
+    r2,r1,35,B6,4.75,6,138.00,8.522,voltage drop to r20
+    r3,r2,35,B6,4.5,6,138.00,8.579,voltage drop to r20
+    r4,r3,35,B6,4.25,6,138.00,8.632,voltage drop to r20
+    r5,r4,35,B6,4,6,138.00,8.682,voltage drop to r20
+    r6,r5,35,B6,3.75,6,138.00,8.729,voltage drop to r20
+    r7,r6,35,B6,3.5,6,138.00,8.772,voltage drop to r20
+    r8,r7,35,B6,3.25,6,138.00,8.813,voltage drop to r20
+    r9,r8,25,B6,3,6,112.00,8.865,voltage drop to r20
+    r10,r9,25,B6,2.75,6,112.00,8.914,voltage drop to r20
+    r11,r10,25,B6,2.5,6,112.00,8.957,voltage drop to r20
+    r12,r11,25,B6,2.25,6,112.00,8.997,voltage drop to r20
+    r13,r12,25,B6,2,6,112.00,9.032,voltage drop to r20
+    r14,r13,25,B6,1.75,6,112.00,9.062,voltage drop to r20
+    r15,r14,25,B6,1.5,6,112.00,9.089,voltage drop to r20
+    r16,r15,25,B6,1.25,6,112.00,9.110,voltage drop to r20
+    r17,r16,16,B6,1,6,69.00,9.138,voltage drop to r20
+    r18,r17,16,B6,0.75,6,69.00,9.159,voltage drop to r20
+    r19,r18,10,B6,0.5,6,52.00,9.181,voltage drop to r20
+    r20,r19,6,B6,0.25,6,38.00,9.200,voltage drop to r20
+
+    """)
+  expect_outcome(runs, expected, rows)
+}
+
+// ## Blank loads
 
 test "a load that's added up is printed like any other" with scenarios {
   runs: List<Str> = [
@@ -508,9 +690,15 @@ test "a blank load gives the same answer as its sum written in" (seed: Int) with
   })
 }
 
-fn warned(warnings: [Text], outcome: CommandResult) -> CommandResult {
-  lines = warnings.map(warning => "cable-schedule: warning: {warning}\n")
-  CommandResult { ..outcome, stderr: lines.join("") + outcome.stderr }
+// ## Warnings
+
+test "warns of a feeder with less load than one of its branches" with scenarios {
+  with_runs(["main,supply,1,5,C,30,0", "a,main,1,6,C,30,0", "b,main,1,9.5,C,30,0"], () => {
+    outcome = run_command("{command} 5V")
+    expect outcome.exit_code == 0 and outcome.stdout.starts_with("Run")
+    expect outcome.stderr
+      == "cable-schedule: warning: run main has a load of 5 A, but its branch b alone draws 9.5 A\n"
+  })
 }
 
 test "a capacity that's out of order is used, with a warning" with scenarios {
@@ -568,170 +756,5 @@ test "rows that are out of order come by table and line, and not with a mistake"
     write_file("t/coordination.csv", "upstream,downstream\nX,B6\n")
     expect run_command("{command} 5V")
       == refusal(2, "coordination.csv, line 2: there's no breaker called X")
-  })
-}
-
-// A blank feeder and its two branches, which have these notes.
-fn runs_with_notes(first: Str, second: Str) -> Sheet {
-  text = """
-    run,fed_from,length_m,load_a,method,ambient_c,bundled_with,note
-    m,supply,5,,conduit,30,0,PVC
-    a,m,5,19,conduit,30,0,{first}
-    b,m,5,28,conduit,30,0,{second}
-
-    """
-  runs_file(text)
-}
-
-test "two ditto marks are a mistake, and don't swallow a run" with scenarios {
-  expected = refusal(2, "runs.csv, line 3: a quoted cell seems to hold a whole row")
-  expect_outcome(runs_with_notes(`"`, `"`), expected)
-}
-
-test "a note may have a line break or a row's worth of commas" with scenarios {
-  expect_outcome(
-    runs_with_notes("\"rooms 1,2,3,4\nand 5,6,7,8\"", `"rooms 1,2,3,4,5,6,7,8,9"`),
-    csv_schedule("""
-      m,supply,16,C63,47,63,69.00,0.658,breaker rating
-      a,m,2.5,B20,19,20,23.00,2.368,load
-      b,m,6,B32,28,32,38.00,1.680,breaker rating
-
-      """),
-  )
-}
-
-test "ditto marks on any two lines of any file are a mistake on the first" with scenarios {
-  path = "{file_names[each(0..file_names.size)]}.csv"
-  with_house(() => {
-    sound = scenarios.read_file(path) else panic("it was written")
-    lines = sound.lines()
-    for second in 1..lines.size {
-      for first in 0..second {
-        var noted = lines.map(line => "{line},")
-        for at in [first, second] { noted[at] += `"` }
-        write_file(path, noted.join("\n"))
-        place = "{path.trim_prefix("t/")}, line {first + 1}"
-        expect run_command("{command} 5V")
-          == refusal(2, "{place}: a quoted cell seems to hold a whole row")
-      }
-    }
-  })
-}
-
-test "an option with a value can't be given twice, even if the values agree" with scenarios {
-  (option, value) = each(
-    ("--max-drop", "90V"),
-    ("--max-drop", "9.2V"),
-    ("--voltage", "400"),
-    ("--voltage", "230"),
-    ("--tables", "u"),
-    ("--tables", "t"),
-  )
-  again = "{option}{each(" ", "=")}{value}"
-  once = "{command} 9.2V --voltage 230 --csv"
-  with_house(() => {
-    for outcome in [run_command("{once} {again}"), run_command("{again} {once}")] {
-      expect outcome.exit_code == 2 and outcome.stdout == ""
-      expect outcome.stderr.contains("{option} was given twice")
-    }
-  })
-}
-
-test "--csv may be given twice" with scenarios {
-  with_house(() => {
-    expect run_command("{command} 5V --csv --csv") == run_command("{command} 5V --csv")
-  })
-}
-
-test "runs below a fixed main that takes most of the limit get the least copper" with scenarios {
-  chain = List.filled_by(20, at => {
-    fed_from = if at == 0 { "main" } else { "r{at}" }
-    "r{at + 1},{fed_from},10,{written(50_000 - 2500 * at)},conduit,30,0,,,,"
-  })
-
-  runs = restricted_sheet(["main,supply,48,100,conduit,30,0,25,,,", chain.join("\n")])
-  rows = office_plus(
-    cables: "conduit,25,112,1.75\nconduit,35,138,1.25\nconduit,50,168,0.93\n",
-    breakers: "M100,100\n",
-    coordination: "M100,B6\nB6,B6\n",
-  )
-  expected = csv_schedule("""
-    main,supply,25,M100,100,100,112.00,8.400,fixed size
-    r1,main,35,B6,5,6,138.00,8.463,voltage drop to r20
-    r2,r1,35,B6,4.75,6,138.00,8.522,voltage drop to r20
-    r3,r2,35,B6,4.5,6,138.00,8.579,voltage drop to r20
-    r4,r3,35,B6,4.25,6,138.00,8.632,voltage drop to r20
-    r5,r4,35,B6,4,6,138.00,8.682,voltage drop to r20
-    r6,r5,35,B6,3.75,6,138.00,8.729,voltage drop to r20
-    r7,r6,35,B6,3.5,6,138.00,8.772,voltage drop to r20
-    r8,r7,35,B6,3.25,6,138.00,8.813,voltage drop to r20
-    r9,r8,25,B6,3,6,112.00,8.865,voltage drop to r20
-    r10,r9,25,B6,2.75,6,112.00,8.914,voltage drop to r20
-    r11,r10,25,B6,2.5,6,112.00,8.957,voltage drop to r20
-    r12,r11,25,B6,2.25,6,112.00,8.997,voltage drop to r20
-    r13,r12,25,B6,2,6,112.00,9.032,voltage drop to r20
-    r14,r13,25,B6,1.75,6,112.00,9.062,voltage drop to r20
-    r15,r14,25,B6,1.5,6,112.00,9.089,voltage drop to r20
-    r16,r15,25,B6,1.25,6,112.00,9.110,voltage drop to r20
-    r17,r16,16,B6,1,6,69.00,9.138,voltage drop to r20
-    r18,r17,16,B6,0.75,6,69.00,9.159,voltage drop to r20
-    r19,r18,10,B6,0.5,6,52.00,9.181,voltage drop to r20
-    r20,r19,6,B6,0.25,6,38.00,9.200,voltage drop to r20
-
-    """)
-  expect_outcome(runs, expected, rows)
-}
-
-test "a mistake is on its own line below a heading that ends in a line break" with scenarios {
-  text = """
-    run,fed_from,length_m,"load_a
-    ",method,ambient_c,bundled_with
-    a,supply,5,19,conduit,30,0
-    b,supply,x,19,conduit,30,0
-
-    """
-  message = "runs.csv, line 4: length_m: must be a number with at most 4 decimal places"
-  expect_outcome(runs_file(text), refusal(2, message))
-}
-
-test "a file with no runs is reported on its header's own line" with scenarios {
-  expect_outcome(
-    runs_file("\n\n{runs_sheet([]).text}"),
-    refusal(2, "runs.csv, line 3: there are no runs"),
-  )
-}
-
-// Adds `count` to every line number in the text.
-fn moved_down(text: Str, count: Int) -> Text {
-  var parts = text.split_text(" line ").map(part => copy part)
-  for edit part in parts[1..] {
-    end = part.skip(0, ascii_set("0123456789"))
-    part = "{count + (part[..end].to_int() else panic("it's a line number"))}{part[end..]}"
-  }
-
-  parts.join(" line ")
-}
-
-test "line breaks in any headings move each line number of a message down" (seed: Int)
-    with scenarios {
-  draft = each(Draft.jumbled(seed), Draft.careless(seed), Draft {
-    ..Draft(seed),
-    runs: Draft(seed).runs + Draft(seed).runs,
-  })
-
-  var rng = random.new(seed)
-  with_files(draft.runs_file(), draft.table_rows(), () => {
-    plain = run_command("{command} 5V")
-    for name in file_names {
-      text = scenarios.read_file("{name}.csv") else panic("it was written")
-      (header, some(rows)) = text.cut('\n') else panic("it has a header")
-      var headings = header.split(',').map(heading => copy heading)
-      at = rng.below(headings.size)
-      headings[at] = "\"\n{headings[at]}\r\n\""
-      write_file("{name}.csv", "{headings.join(",")}\n{rows}")
-    }
-
-    expect run_command("{command} 5V")
-      == CommandResult { ..plain, stderr: moved_down(plain.stderr, 2) }
   })
 }
