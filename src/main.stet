@@ -2,6 +2,7 @@
 import cli
 import io
 import ./limit
+import ./low_loads
 import ./problems { Unsolvable }
 import ./report
 import ./schedule { Job }
@@ -78,7 +79,7 @@ fn main() -> u8 {
     }
   }
 
-  for warning in slips.warnings(job.tables) + job.wiring.warnings() {
+  for warning in slips.warnings(job.tables) + low_loads.warnings(job.wiring) {
     io.print_error("{program}: warning: {warning}")
   }
 

@@ -5,6 +5,7 @@ import ./breakers
 import ./cables
 import ./candidates
 import ./drafts { BreakerRow, CableRow, Draft, FactorRow, RunRow, one, written }
+import ./low_loads
 import ./problems { Cause, Gap, Problem, Unsolvable }
 import ./report
 import ./samples { mistake_text, problems_text }
@@ -694,7 +695,7 @@ test "warns of exactly the rows that are out of order" {
     draft = Draft.jumbled(seed)
     job = draft.job()
     found = slips.warnings(job.tables)
-    expect found + job.wiring.warnings() == warnings_in(draft)
+    expect found + low_loads.warnings(job.wiring) == warnings_in(draft)
     warnings += found
   }
 

@@ -1,12 +1,14 @@
 // A Schedule's rules are about the tables in memory. This joins them to the readers' claims, so
 // that they're about the rows of the user's files.
+import ./blank_loads
 import ./factors { Band, GroupingCells, TemperatureCells }
 import ./restrictions { rules_out_size }
+import ./run_rows { RunCells }
 import ./schedule { Schedule }
 import ./sheet { Row, Sheet }
 import ./tables { BreakerCells, CableCells, PairCells, Sheets }
 import ./units { Factor, Positive }
-import ./wiring { Run, RunCells }
+import ./wiring { Run }
 
 pub proof fn lines_are_from_the_files(schedule: Schedule, sheets: Sheets, at: Size) {
   require tables.read(sheets, schedule.job.wiring.runs) returns as_read
@@ -94,7 +96,7 @@ pub proof fn lines_keep_to_their_rows(
 ) {
   require wiring.read(file) returns as_read and identical(as_read, schedule.job.wiring)
   require at < schedule.lines.size
-  require file.rows<RunCells>(wiring.optional_columns).has(row)
+  require file.rows<RunCells>(run_rows.optional_columns).has(row)
   require row.cells.run == schedule.job.wiring.runs[at].name
 
   spec size = schedule.lines[at].cable.size
@@ -114,14 +116,14 @@ pub proof fn breakers_cover_their_rows(
 ) {
   require wiring.read(file) returns as_read and identical(as_read, schedule.job.wiring)
   require at < schedule.lines.size
-  require file.rows<RunCells>(wiring.optional_columns).has(row)
+  require file.rows<RunCells>(run_rows.optional_columns).has(row)
   require row.cells.run == schedule.job.wiring.runs[at].name
 
   spec rating = schedule.job.tables.breakers[schedule.lines[at].breaker].rating
   claim if row.cells.load_a is some(written) {
     rating >= written
   } else {
-    rating.units >= wiring.branch_total(schedule.job.wiring.runs, at)
+    rating.units >= blank_loads.branch_total(schedule.job.wiring.runs, at)
   }
 }
 

@@ -1,6 +1,7 @@
 // Lays out a schedule, for a terminal or for a spreadsheet.
 import csv
 import unicode { Align }
+import ./run_rows { supply }
 import ./sizing { Constraint, Sizing }
 import ./units { number_text }
 import ./wiring { Run }
@@ -53,7 +54,7 @@ fn cell(sized: Sizing, at: Size, column: Column) -> Text {
   breaker = sized.schedule.job.tables.breakers[line.breaker]
   match column {
     :run => run.name
-    :fed_from => if run.feeder is some(feeder) { runs[feeder].name } else { wiring.supply }
+    :fed_from => if run.feeder is some(feeder) { runs[feeder].name } else { supply }
     :size_mm2 => number_text(line.cable.size)
     :breaker => breaker.name
     :load_a => number_text(run.load)

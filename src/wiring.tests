@@ -1,4 +1,6 @@
 import ./samples { mistake_from, runs_file }
+import ./sheet { NameList }
+import ./units { number_text }
 
 const header = "run,fed_from,length_m,load_a,method,ambient_c,bundled_with\n"
 
@@ -68,10 +70,6 @@ test "every run is kept, with the feeder that it names" (picks: List<Pick>) {
   })
 
   expect found.sorted() == links.sorted()
-}
-
-test "a feeder may have less load than its branches together" {
-  expect linked(["main,supply", "a,main", "b,main"]).warnings().is_empty()
 }
 
 // Reads one run, which has these columns after the usual ones.
