@@ -5,14 +5,9 @@ import ./sheet { Row, Sheet }
 // Where a row goes in the tree. `feeder` is a position among the places, as it is among the runs.
 pub data Place { row: Size, feeder: Size? }
 
-// Returns the rows that the supply feeds, and for each row, the rows that it feeds.
-pub fn branch_rows(file: Sheet, rows: [Row<RunCells>]) -> (List<Size>, List<List<Size>>) {
-  claim if succeeds {
-    all_name(result.0, rows, "supply")
-      and result.1.size == rows.size
-      and every at, row in rows { all_name(result.1[at], rows, row.cells.run) }
-  }
-
+// Returns each row's position by its run's name. Fails if a name is repeated, or is the supply's.
+pub fn index_unique_names(file: Sheet, rows: [Row<RunCells>]) -> Map<Text, Size> {
+  claim if succeeds { is_index_of(result, rows) }
   claim if succeeds { names_each_once(rows) }
   claim if succeeds {
     every row in rows { row.cells.run != "supply" }
@@ -40,6 +35,23 @@ pub fn branch_rows(file: Sheet, rows: [Row<RunCells>]) -> (List<Size>, List<List
     by_name[name] = at
   }
 
+  by_name
+}
+
+// Returns the rows that the supply feeds, and for each row, the rows that it feeds. Fails if a row
+// names an unknown feeder.
+pub fn resolve_feeders(
+  file: Sheet,
+  rows: [Row<RunCells>],
+  by_name: Map<Text, Size>,
+) -> (List<Size>, List<List<Size>>) {
+  proved require is_index_of(by_name, rows)
+  claim if succeeds {
+    all_name(result.0, rows, "supply")
+      and result.1.size == rows.size
+      and every at, row in rows { all_name(result.1[at], rows, row.cells.run) }
+  }
+
   var from_supply = List<Size>(), branches = List.filled(rows.size, List<Size>())
   for at, row in rows {
     invariant branches.size == rows.size
@@ -62,7 +74,9 @@ pub fn branch_rows(file: Sheet, rows: [Row<RunCells>]) -> (List<Size>, List<List
   (from_supply, branches)
 }
 
-pub fn tree_order(
+// Returns a place for each row, with each followed by all that it feeds. Fails if the walk doesn't
+// reach a row, which means that its feeders form a loop.
+pub fn walk_from_supply(
   file: Sheet,
   rows: [Row<RunCells>],
   from_supply: [Size],
@@ -121,6 +135,10 @@ pub spec fn names_each_once(rows: [Row<RunCells>]) -> Bool {
   every later in 0..rows.size {
     every earlier in 0..later { rows[earlier].cells.run != rows[later].cells.run }
   }
+}
+
+spec fn is_index_of(by_name: Map<Text, Size>, rows: [Row<RunCells>]) -> Bool {
+  every name, at in by_name { at < rows.size and rows[at].cells.run == name }
 }
 
 // The positions are of rows that name this feeder, in the file's order and with no repeats.

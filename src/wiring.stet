@@ -55,8 +55,9 @@ pub fn read(file: Sheet) -> Wiring {
   }
 
   rows = run_rows.read(file)
-  (from_supply, branches) = tree.branch_rows(file, rows)
-  places = tree.tree_order(file, rows, from_supply, branches)
+  by_name = tree.index_unique_names(file, rows)
+  (from_supply, branches) = tree.resolve_feeders(file, rows, by_name)
+  places = tree.walk_from_supply(file, rows, from_supply, branches)
   blank_loads.check_outlets_have_loads(file, rows, branches)
   loads = blank_loads.added_loads(rows, places)
   blank_loads.check_loads_fit(file, rows, places, loads)
