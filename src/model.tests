@@ -512,10 +512,10 @@ fn World.drop_problems(self) -> List<Problem> {
     least = @least_limit(at)
     branches = @branches(at)
     if least <= @max_drop or branches.any(branch => @least_limit(branch) > @max_drop) { continue }
-    cause: Cause = if branches.is_empty() {
-      :too_much_drop(least, @max_drop, @has_filled_cell(), @costliest(at))
-    } else {
-      :outlets_conflict(least, @max_drop)
+    cause: Cause = match (branches.is_empty(), @has_filled_cell()) {
+      (true, true) => :too_much_drop_on_allowed(least, @max_drop, @costliest(at))
+      (true, false) => :too_much_drop(least, @max_drop)
+      (false, _) => :outlets_conflict(least, @max_drop)
     }
 
     problems.push(Problem { run: leg.row.name, cause })

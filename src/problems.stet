@@ -5,6 +5,7 @@ import ./units { Amount, Femtovolts, Number, Picoamps, Positive, number_text }
 pub data Unsolvable { problems: List<Problem> }
 pub data Problem { run: Text, cause: Cause }
 
+// Where restrictions change what a refusal says, it has a second cause with "allowed" in its name.
 pub type Cause =
   | no_method(method: Text)
   | no_allowed_size(method: Text, cells: List<(Text, Positive)>)
@@ -18,8 +19,9 @@ pub type Cause =
   | no_allowed_cable(load: Amount, rating: Positive, best: Picoamps, enough_size: Positive?)
   | no_pair(upstream: List<Text>, branch: Text, downstream: List<Text>)
   | no_shared_breaker(upstream: List<Text>)
-  // `is_restricted` is about the whole building, and `costliest` is a run on this outlet's path.
-  | too_much_drop(least: Femtovolts, limit: Femtovolts, is_restricted: Bool, costliest: Text?)
+  | too_much_drop(least: Femtovolts, limit: Femtovolts)
+  // This is for a building with any restriction. `costliest` is a run on the outlet's own path.
+  | too_much_drop_on_allowed(least: Femtovolts, limit: Femtovolts, costliest: Text?)
   | outlets_conflict(least: Femtovolts, limit: Femtovolts)
 
 pub table Gap | words: Str {
@@ -54,11 +56,10 @@ fn Cause.explanation(self) -> Text {
         + "its branch {branch} ({downstream.join(", ")})"
     :no_shared_breaker(upstream) =>
       "no breaker that suits it ({upstream.join(", ")}) coordinates with all its branches at once"
-    :too_much_drop(least, limit, is_restricted, costliest) => {
-      cables = if is_restricted { "the best allowed cables" } else { "the best cables" }
+    :too_much_drop(least, limit) => excess_drop(least, limit, "cables")
+    :too_much_drop_on_allowed(least, limit, costliest) => {
       hint = costliest.map(name => "; the size allowed for {name} costs the most drop") else ""
-      "the drop from the supply is {units.drop_text(least)} V with {cables} all the way, "
-        + "and the limit is {units.limit_text(limit)} V{hint}"
+      excess_drop(least, limit, "allowed cables") + hint
     }
     :outlets_conflict(least, limit) =>
       "its outlets need different breakers to meet the limit of {units.limit_text(limit)} V, "
@@ -69,4 +70,9 @@ fn Cause.explanation(self) -> Text {
 fn shortfall(load: Amount, rating: Positive, kind_of_cable: Str, best: Picoamps) -> Text {
   "its load of {number_text(load)} A needs a {number_text(rating)} A breaker, "
     + "but no {kind_of_cable} carries more than {units.capacity_text(best)} A after derating"
+}
+
+fn excess_drop(least: Femtovolts, limit: Femtovolts, kind_of_cables: Str) -> Text {
+  "the drop from the supply is {units.drop_text(least)} V with the best {kind_of_cables} "
+    + "all the way, and the limit is {units.limit_text(limit)} V"
 }

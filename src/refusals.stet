@@ -58,11 +58,13 @@ pub fn for_voltage_drop(job: Job, candidates: [Candidates], outlooks: [Outlook])
       continue
     }
 
-    cause: Cause = if branches.is_empty() {
-      name = costliest[at].map(run => copy job.wiring.runs[run].name)
-      :too_much_drop(least[at], job.max_drop, is_restricted, name)
-    } else {
+    cause: Cause = if not branches.is_empty() {
       :outlets_conflict(least[at], job.max_drop)
+    } else if is_restricted {
+      name = costliest[at].map(run => copy job.wiring.runs[run].name)
+      :too_much_drop_on_allowed(least[at], job.max_drop, name)
+    } else {
+      :too_much_drop(least[at], job.max_drop)
     }
 
     problems.push(Problem { run: job.wiring.runs[at].name, cause })
