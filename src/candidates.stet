@@ -25,7 +25,7 @@ pub fn Candidates.carries(self, cable: Cable, amps: Amount) -> Bool {
 }
 
 // Only a factor below 1 derates, so a cable keeps what it gains from cold surroundings.
-pub fn Candidates.carries_underated(self, cable: Cable, amps: Amount) -> Bool {
+pub fn Candidates.carries_without_derating(self, cable: Cable, amps: Amount) -> Bool {
   units.picoamps(amps) <= units.derated(cable.capacity, max(@heat, 1), max(@grouping, 1))
 }
 
@@ -83,7 +83,8 @@ fn for_run(tables: Tables, run: Run, edit causes: List<Cause>) -> Candidates? {
     causes.push(:no_grouping_factor(gap, run.method, run.bundled_with))
   }
 
-  lowest = lowest_rating(tables.breakers, run, edit causes)
+  lowest = lowest_rating(tables.breakers, run)
+  causes += breaker_causes(tables.breakers, run, lowest)
 
   if not causes.is_empty() { return none }
   (:found(heat_factor), :found(grouping_factor), some(rating)) =
@@ -109,15 +110,19 @@ fn for_run(tables: Tables, run: Run, edit causes: List<Cause>) -> Candidates? {
   none
 }
 
-// The lowest rating that covers the load, among the breakers that the run allows. Adds a cause if
-// there's none, and for each listed breaker that the table lacks.
-fn lowest_rating(breakers: [Breaker], run: Run, edit causes: List<Cause>) -> Positive? {
+// The lowest rating that covers the load, among the breakers that the run allows.
+fn lowest_rating(breakers: [Breaker], run: Run) -> Positive? {
   lowest = breakers.first_where(
     breaker => breaker.rating >= run.load and run.restrictions.allows_breaker(breaker.name)
   )
+  lowest?.rating
+}
+
+// Returns a cause for each listed breaker that the table lacks, and one if none covers the load.
+fn breaker_causes(breakers: [Breaker], run: Run, lowest: Positive?) -> List<Cause> {
   listed: [Name] = if run.restrictions.breakers is some(list) { list.names } else { [] }
   unknown = listed.filter(name => not breakers.any(breaker => breaker.name == name))
-  for name in unknown { causes.push(:unknown_breaker(name)) }
+  var causes = unknown.map(name => Cause.unknown_breaker(name))
 
   // A list isn't blamed for its ratings while one of them is unknown.
   if lowest is none and not listed.is_empty() and unknown.is_empty() {
@@ -126,7 +131,7 @@ fn lowest_rating(breakers: [Breaker], run: Run, edit causes: List<Cause>) -> Pos
     causes.push(:no_breaker(run.load))
   }
 
-  lowest?.rating
+  causes
 }
 
 // The cables are in order of size, so those that a run allows lie together.

@@ -706,7 +706,7 @@ test "warns of exactly the rows that are out of order" {
 
 // Says whether the program can size a run on its own with just this size on offer, no length to
 // drop along, and nothing that shrinks the cable's capacity.
-fn fits_underated(draft: Draft, run: RunRow, size: Int) -> Bool {
+fn fits_without_derating(draft: Draft, run: RunRow, size: Int) -> Bool {
   var eased = Draft {
     ..draft,
     runs: [RunRow { ..run, fed_from: "supply", length: 0 }],
@@ -727,7 +727,7 @@ test "load or breaker rating is blamed only if the smaller cable fails without d
     for at, leg in World(draft).legs {
       chosen = sized.schedule.lines[at].cable.size.units
       smaller = leg.wires.last_where(wire => wire.size < chosen) else continue
-      expect fits_underated(draft, leg.row, smaller.size)
+      expect fits_without_derating(draft, leg.row, smaller.size)
         == (sized.constraints[at] is not :load | :breaker_rating)
     }
   }

@@ -63,7 +63,7 @@ fn deciding_constraint(
   smaller = candidates.cables.last_where(each => each.size < cable.size) else return :minimum_size
   if candidates.carries(smaller, rating) { return :voltage_drop(worst_outlet) }
   if candidates.carries(smaller, candidates.lowest_rating) { return :coordination }
-  if candidates.carries_underated(smaller, candidates.lowest_rating) {
+  if candidates.carries_without_derating(smaller, candidates.lowest_rating) {
     if candidates.heat >= 1 { return :grouping }
     return if candidates.grouping >= 1 { :heat } else { :heat_and_grouping }
   }
