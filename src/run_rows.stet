@@ -41,7 +41,7 @@ pub fn read(file: Sheet) -> List<Row<RunCells>> {
   claim if succeeds { identical(result, file.rows<RunCells>(optional_columns)) }
 
   rows = file.rows<RunCells>(optional_columns)
-  if rows.is_empty() { fail file.mistake(file.header_line(), "there are no runs") }
+  if rows.is_empty() { fail file.mistake(file.header().line, "there are no runs") }
   for row in rows {
     if row.cells.restrictions().contradiction() is some(message) {
       fail file.mistake(row.line, message)

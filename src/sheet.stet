@@ -36,11 +36,15 @@ pub fn Sheet.mistake(self, line: Int, message: Str) -> Mistake {
   Mistake { file: @name, line, message }
 }
 
-// Blank lines may come before the header.
-pub fn Sheet.header_line(self) -> Int {
-  var header = csv.reader(@text, ',')
-  _ = header.next() catch bad { fail @mistake(bad.line, "{bad.kind.message()}") }
-  header.line
+// The first row that isn't a blank line. `row_number` is how the csv library refers to it.
+pub data Header { line: Int, row_number: Size, headings: List<Text> }
+
+// Fails if the header isn't valid CSV, or seems to have taken in a row.
+pub fn Sheet.header(self) -> Header {
+  var reader = csv.reader(@text, ',')
+  _ = reader.next() catch bad { fail @mistake(bad.line, "{bad.kind.message()}") }
+  check_no_row_is_quoted(self, reader, reader.row.size)
+  Header { line: reader.line, row_number: reader.row_number, headings: reader.row }
 }
 
 // Columns are found by name, in any order and any case, and other columns are ignored. An
@@ -57,24 +61,52 @@ pub fn Sheet.rows<T: csv.Csv + Owned>(self, optional: [Str] = []) -> List<Row<T>
 
 fn decode_rows<T: csv.Csv + Owned>(sheet: Sheet, optional: [Str]) -> List<Row<T>> {
   columns = csv.column_names<T>()
-  text = with_numbered_headings(sheet, columns, optional)
+  header = sheet.header()
+  check_has_columns(sheet, header, columns.filter(column => not optional.has(column)))
+
+  var rows = List<Row<T>>()
+  for_each_row(sheet, header, columns, reader => {
+    check_no_row_is_quoted(sheet, reader, header.headings.size)
+
+    // Spreadsheets write an empty row as a line of commas.
+    if reader.row.all(cell => cell.is_blank()) { return }
+    cells = reader.decode<T>(csv.RecordOptions { allow_missing: optional, trim_cells: true })
+    rows.push(Row { line: reader.line, cells })
+  })
+
+  rows
+}
+
+fn check_has_columns(sheet: Sheet, header: Header, required: [Text]) {
+  names = header.headings.map(heading => column_name(heading))
+  if required.first_where(column => not names.has(column)) is some(missing) {
+    fail sheet.mistake(header.line, "there's no column called {missing}")
+  }
+}
+
+fn column_name(heading: Str) -> Text { heading.trim().lower_ascii() }
+
+// Visits each row below the header, with a reader that knows `columns` by name. Only other columns
+// may share a heading.
+fn for_each_row<E>(sheet: Sheet, header: Header, columns: [Text], visit: fn(csv.Reader) fails E) {
+  // The library refuses any heading that's repeated. So each gets its position in front, and then
+  // just `columns` get their names back. No line break is taken out, so rows keep their lines.
+  numbering = List<csv.Change>.filled_by(header.headings.size, at => {
+    :set(header.row_number, at, "{at}:{header.headings[at]}")
+  })
+
+  writer = csv.Writer.for_programs(',')
+  text = csv.with_changes(sheet.text, writer, numbering) catch csv.MissingRow(_) {
+    panic("the header is from this text")
+  }
+
   var reader = csv.named_reader(text, ',')
   reader.rename_columns(numbered => {
     name = column_name(numbered.cut(':').1 else panic("it was just numbered"))
     if columns.has(name) { name } else { numbered }
   })
 
-  var rows = List<Row<T>>()
-  while reader.next() {
-    check_no_row_is_quoted(sheet, reader, reader.names.size)
-
-    // Spreadsheets write an empty row as a line of commas.
-    if reader.row.all(cell => cell.is_blank()) { continue }
-    cells = reader.decode<T>(csv.RecordOptions { allow_missing: optional, trim_cells: true })
-    rows.push(Row { line: reader.line, cells })
-  }
-
-  rows
+  while reader.next() { visit(reader) }
 }
 
 // Two stray quotes, such as ditto marks, make one cell of everything between them. More marks can
@@ -94,28 +126,4 @@ fn holds_a_row(text: Str, column_count: Size) -> Bool {
 // A ditto mark stands alone in its column, so it has a comma or a line break on each side.
 fn is_between_ditto_marks(cell: [u8]) -> Bool {
   [cell.first(), cell.last()].all(end => end is some(',' | '\n' | '\r'))
-}
-
-fn column_name(heading: Str) -> Text { heading.trim().lower_ascii() }
-
-// Checks the header. The library refuses any heading that's repeated, so each gets its position in
-// front. Nothing is taken out of the text, and so every row keeps its line number.
-fn with_numbered_headings(sheet: Sheet, columns: [Text], optional: [Str]) -> Text {
-  var header = csv.reader(sheet.text, ',')
-  _ = header.next()
-  check_no_row_is_quoted(sheet, header, header.row.size)
-  names = header.row.map(heading => column_name(heading))
-  for column in columns {
-    if not names.has(column) and not optional.has(column) {
-      fail sheet.mistake(header.line, "there's no column called {column}")
-    }
-  }
-
-  changes = List<csv.Change>.filled_by(names.size, at => {
-    :set(header.row_number, at, "{at}:{header.row[at]}")
-  })
-
-  csv.with_changes(sheet.text, csv.Writer.for_programs(','), changes) catch csv.MissingRow(_) {
-    panic("the header was just read")
-  }
 }
