@@ -42,6 +42,12 @@ fn check_edge(draft: Draft) -> Text? {
   refusal
 }
 
+// Agreement shows little unless the drafts reach each thing that the program can say.
+fn expect_phrases(answers: [Text], at_least: Int, phrases: [Str]) {
+  too_rare = phrases.filter(phrase => answers.count(answer => answer.contains(phrase)) < at_least)
+  expect too_rare == []
+}
+
 test "agrees with trying everything" (seed: Int) {
   plain = each(Draft(seed), Draft.tangled(seed))
   draft = each(plain, plain.restricted(seed))
@@ -62,8 +68,7 @@ test "agrees with trying everything, in worlds with and without a schedule" {
     if check_edge(Draft.tangled(seed)) is some(answer) { answers.push(answer) }
   }
 
-  // The drafts are varied enough to reach everything that the program can say.
-  for words in [
+  expect_phrases(answers, at_least: 5, [
     ",smallest size",
     ",load\n",
     ",breaker rating",
@@ -86,9 +91,7 @@ test "agrees with trying everything, in worlds with and without a schedule" {
     "coordinates with all its branches",
     "with the best cables",
     "need different breakers",
-  ] {
-    expect answers.count(answer => answer.contains(words)) >= 5
-  }
+  ])
 }
 
 test "agrees with trying everything that's allowed, when runs are restricted" {
@@ -102,7 +105,7 @@ test "agrees with trying everything that's allowed, when runs are restricted" {
     }
   }
 
-  for words in [
+  expect_phrases(answers, at_least: 5, [
     ",fixed size\n",
     ",fixed size (breaker raised",
     ",minimum size\n",
@@ -118,9 +121,7 @@ test "agrees with trying everything that's allowed, when runs are restricted" {
     "costs the most drop",
     "coordinates with one that suits",
     "coordinates with all its branches",
-  ] {
-    expect answers.count(answer => answer.contains(words)) >= 5
-  }
+  ])
 }
 
 test "agrees with trying everything, when loads are left blank" {
@@ -135,7 +136,7 @@ test "agrees with trying everything, when loads are left blank" {
     }
   }
 
-  for words in [
+  expect_phrases(answers, at_least: 5, [
     ",load\n",
     ",breaker rating",
     ",voltage drop",
@@ -144,9 +145,7 @@ test "agrees with trying everything, when loads are left blank" {
     "no allowed cable carries",
     "with the best cables",
     "costs the most drop",
-  ] {
-    expect answers.count(answer => answer.contains(words)) >= 5
-  }
+  ])
 }
 
 test "optional columns that are left blank change nothing" (seed: Int) {
@@ -158,9 +157,12 @@ test "refuses the first slip in the tables, and accepts tables that have none" {
   answers = List.filled_by(1000, seed => check_world(Draft.careless(seed)))
 
   // The model knows just one kind of mistake in each file.
-  for words in ["run,", "temperature.csv, line", "grouping.csv, line", "coordination.csv, line"] {
-    expect answers.count(answer => answer.starts_with(words)) >= 20
-  }
+  expect_phrases(answers, at_least: 20, [
+    "run,fed_from",
+    "temperature.csv, line",
+    "grouping.csv, line",
+    "coordination.csv, line",
+  ])
 }
 
 test "warns of exactly the rows that are out of order" {
@@ -173,9 +175,9 @@ test "warns of exactly the rows that are out of order" {
     warnings += found
   }
 
-  for words in ["capacity_a", "mv_per_a_m", "temperature.csv", "grouping.csv"] {
-    expect warnings.count(warning => warning.contains(words)) >= 1000
-  }
+  expect_phrases(warnings, at_least: 1000, [
+    "capacity_a", "mv_per_a_m", "temperature.csv", "grouping.csv",
+  ])
 }
 
 // Says whether the program can size a run on its own with just this size on offer, no length to
