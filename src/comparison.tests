@@ -49,7 +49,7 @@ fn expect_phrases(answers: [Text], at_least: Int, phrases: [Str]) {
 }
 
 test "agrees with trying everything" (seed: Int) {
-  plain = each(Draft(seed), Draft.tangled(seed))
+  plain = each(Draft(seed), Draft.for_coordination(seed))
   draft = each(plain, plain.restricted(seed))
   _ = check_world(draft)
   _ = check_edge(draft)
@@ -64,8 +64,8 @@ test "agrees with trying everything, in worlds with and without a schedule" {
   }
 
   for seed in 0..6000 {
-    answers.push(check_world(Draft.tangled(seed)))
-    if check_edge(Draft.tangled(seed)) is some(answer) { answers.push(answer) }
+    answers.push(check_world(Draft.for_coordination(seed)))
+    if check_edge(Draft.for_coordination(seed)) is some(answer) { answers.push(answer) }
   }
 
   expect_phrases(answers, at_least: 5, [
@@ -98,7 +98,7 @@ test "agrees with trying everything that's allowed, when runs are restricted" {
   set_time_limit(120s)
   var answers = List<Text>()
   for seed in 0..6000 {
-    for plain in [Draft(seed), Draft.tangled(seed)] {
+    for plain in [Draft(seed), Draft.for_coordination(seed)] {
       draft = plain.restricted(seed)
       answers.push(check_world(draft))
       if check_edge(draft) is some(answer) { answers.push(answer) }
@@ -149,12 +149,12 @@ test "agrees with trying everything, when loads are left blank" {
 }
 
 test "optional columns that are left blank change nothing" (seed: Int) {
-  draft = each(Draft(seed), Draft.tangled(seed), Draft.careless(seed))
+  draft = each(Draft(seed), Draft.for_coordination(seed), Draft.for_table_mistakes(seed))
   expect check_world(Draft { ..draft, has_optional_columns: true }) == check_world(draft)
 }
 
-test "refuses the first slip in the tables, and accepts tables that have none" {
-  answers = List.filled_by(1000, seed => check_world(Draft.careless(seed)))
+test "refuses the first mistake in the tables, and accepts tables that have none" {
+  answers = List.filled_by(1000, seed => check_world(Draft.for_table_mistakes(seed)))
 
   // The model knows just one kind of mistake in each file.
   expect_phrases(answers, at_least: 20, [
@@ -168,7 +168,7 @@ test "refuses the first slip in the tables, and accepts tables that have none" {
 test "warns of exactly the rows that are out of order" {
   var warnings = List<Text>()
   for seed in 0..2000 {
-    draft = Draft.jumbled(seed)
+    draft = Draft.for_table_slips(seed)
     job = draft.job()
     found = slips.warnings(job.tables)
     expect found + low_loads.warnings(job.wiring) == model.warnings_in(draft)
@@ -195,7 +195,7 @@ fn fits_without_derating(draft: Draft, run: RunRow, size: Int) -> Bool {
   true
 }
 
-// This acts on "Decided by" as an engineer would, so it can't share a slip with either definition.
+// This acts on "Decided by" as an engineer would, so it can't share a bug with either definition.
 test "load or breaker rating is blamed only if the smaller cable fails without derating too" {
   for seed in 0..3000 {
     draft = Draft(seed)

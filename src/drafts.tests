@@ -88,7 +88,7 @@ pub fn Draft.new(seed: Int) -> Draft {
 
 // A building in which the choice of breakers is hard: few pairs coordinate, feeders can take any
 // breaker, and a cable that carries a higher breaker drops more.
-pub fn Draft.tangled(seed: Int) -> Draft {
+pub fn Draft.for_coordination(seed: Int) -> Draft {
   var draft = Draft(seed)
   var dice = Dice { rng: random.stream(seed, 1), has_fractions: false, has_gaps: false }
   for edit cable in draft.cables {
@@ -168,8 +168,8 @@ pub fn Draft.with_loads_written(self) -> Draft {
   Draft { ..self, runs: @runs.map(run => RunRow { ..run, is_load_blank: false }) }
 }
 
-// A building whose tables may have slips, anywhere among their rows.
-pub fn Draft.careless(seed: Int) -> Draft {
+// A building whose tables may be refused, for an unknown method or an upside-down pair in any row.
+pub fn Draft.for_table_mistakes(seed: Int) -> Draft {
   var draft = Draft(seed)
   var dice = Dice { rng: random.stream(seed, 2), has_fractions: false, has_gaps: false }
   dice.add_stray_factors(edit draft.temperature)
@@ -191,9 +191,9 @@ pub fn Draft.careless(seed: Int) -> Draft {
   draft
 }
 
-// A building whose tables have more rows, which no run uses. They're drawn from so few figures that
-// ties, blanks, and ranges that touch or overlap are all common.
-pub fn Draft.jumbled(seed: Int) -> Draft {
+// A building whose tables have more rows, which no run uses and which are often out of order.
+// They have so few figures that ties, blanks, and ranges that touch or overlap are common.
+pub fn Draft.for_table_slips(seed: Int) -> Draft {
   var draft = Draft(seed)
   var dice = Dice { rng: random.stream(seed, 5), has_fractions: false, has_gaps: true }
   for method in ["A", "D", "*"] {

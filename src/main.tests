@@ -110,9 +110,9 @@ test "prints the schedule" with scenarios {
 test "the command says what the model does" (seed: Int) with scenarios {
   draft = each(
     Draft(seed),
-    Draft.tangled(seed),
-    Draft.careless(seed),
-    Draft.jumbled(seed),
+    Draft.for_coordination(seed),
+    Draft.for_table_mistakes(seed),
+    Draft.for_table_slips(seed),
     Draft(seed).restricted(seed),
   )
   voltage = if draft.voltage is none { "" } else { " --voltage {written(draft.voltage)}" }
@@ -238,7 +238,7 @@ fn moved_down(text: Str, count: Int) -> Text {
 
 test "line breaks in any headings move each line number of a message down" (seed: Int)
     with scenarios {
-  draft = each(Draft.jumbled(seed), Draft.careless(seed), Draft {
+  draft = each(Draft.for_table_slips(seed), Draft.for_table_mistakes(seed), Draft {
     ..Draft(seed),
     runs: Draft(seed).runs + Draft(seed).runs,
   })
@@ -680,8 +680,8 @@ test "a new circuit that overloads an installed feeder is refused" with scenario
 }
 
 test "a blank load gives the same answer as its sum written in" (seed: Int) with scenarios {
-  draft =
-    each(Draft(seed), Draft.tangled(seed), Draft(seed).restricted(seed)).with_blank_loads(seed)
+  draft = each(Draft(seed), Draft.for_coordination(seed), Draft(seed).restricted(seed))
+    .with_blank_loads(seed)
   arguments = "{command} {each("0.05V", "1V", "0.1V --csv")}"
   with_files(draft.runs_file(), draft.table_rows(), () => {
     added_up = run_command(arguments)

@@ -99,7 +99,7 @@ fn lowest_rating(breakers: [BreakerRow], run: RunRow) -> Int? {
     .min()
 }
 
-// The first slip in the tables. A file's first row is on line 2.
+// The first mistake in the tables. A file's first row is on line 2.
 pub fn mistake_in(draft: Draft) -> Mistake? {
   unknown_method(draft, "temperature.csv", draft.temperature)
     else unknown_method(draft, "grouping.csv", draft.grouping)

@@ -21,7 +21,7 @@ pub type Schedule {
   claim every at in 0..@lines.size { meets_the_rules(@job, @lines, at) }
   claim every at in 0..@lines.size { @total_drops[at] == drop_to(@job.wiring.runs, @lines, at) }
 
-// The spec functions below do their own arithmetic, so that they share no slip with the code. A
+// The spec functions below do their own arithmetic, so that they share no bug with the code. A
 // number's `units` are ten-thousandths.
 spec fn meets_the_rules(job: Job, lines: [Line], at: Int) -> Bool {
   runs = job.wiring.runs

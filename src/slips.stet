@@ -1,5 +1,5 @@
-// Finds the rows of the tables that are out of order, as a slip in typing often leaves one. They
-// only get a warning, since the figure may be meant.
+// Finds slips: rows of the tables that are out of order, as a mistyped figure often leaves one. A
+// mistake is refused, but a slip only gets a warning, since the figure may be meant.
 import ./factors { Band, every_method }
 import ./tables { Cable, Tables }
 
