@@ -45,6 +45,9 @@ const office_tables = TableRows {
     + "C63,B6\nC63,B16\nC63,C16\nC63,B20\nC63,B32\nC63,C32\nC63,C40\n",
 }
 
+// Rows of cables.csv, for a run that needs more than the office has.
+const large_cables = "conduit,25,90,1.75\nconduit,35,111,1.25\nconduit,50,133,0.93\n"
+
 // The office's tables, with these rows added at the end.
 fn office_plus(
   cables: Str = "",
@@ -105,6 +108,30 @@ test "prints the schedule" with scenarios {
     expect run_command("{command} 4.6V --csv").stdout
       .ends_with("\nlamp,main,2.5,B16,10,16,27.00,3.900,voltage drop to lamp\n")
   })
+}
+
+test "each run is sized for its own method, heat and grouping" with scenarios {
+  runs: List<Str> = [
+    "main,supply,20,40,clipped,30,0",
+    "sockets,main,10,14,conduit,30,1",
+    "loft,main,10,14,conduit,40,2",
+    "yard,main,30,5,conduit,30,0",
+  ]
+  rows = office_plus(
+    cables: "clipped,4,36,11\nclipped,6,46,7.3\nclipped,10,63,4.4\n",
+    temperature: "*,36,40,0.87\n",
+  )
+  stdout = """
+    Run      Fed from  Size mm²  Breaker  Load A  Rating A  Capacity A  Total drop V  Decided by
+    main     supply           6  C40          40        40       46.00         5.840  load
+    sockets  main           2.5  B16          14        16       18.40         8.360  grouping
+    loft     main             4  B16          14        16       18.27         7.380  heat and grouping
+    yard     main           2.5  B6            5         6       23.00         8.540  voltage drop to yard
+
+    The worst drop is 8.540 V, at yard. The limit is 9.6 V.
+
+    """
+  expect_outcome(runs_sheet(runs), CommandResult { stdout }, rows, "4% --voltage 240")
 }
 
 test "the command says what the model does" (seed: Int) with scenarios {
@@ -185,6 +212,16 @@ test "--csv may be given twice" with scenarios {
   })
 }
 
+// ## Columns
+
+test "columns are found in any order and case, among others that are ignored" with scenarios {
+  text = "\u{feff}Method, RUN ,note,Load_A,length_m,note,fed_from,bundled_with,ambient_c,1:run\r\n"
+    + ",,,,,,,,,\r\n"
+    + "conduit,\"hall, east\",x, 19 ,5,y,supply,0,30,z\r\n"
+  expected = csv_schedule("\"hall, east\",supply,2.5,B20,19,20,23.00,1.710,load\n")
+  expect_outcome(runs_file(text), expected)
+}
+
 // ## Mistakes and their lines
 
 test "says where the input is wrong" with scenarios {
@@ -223,6 +260,16 @@ test "a file with no runs is reported on its header's own line" with scenarios {
     runs_file("\n\n{runs_sheet([]).text}"),
     refusal(2, "runs.csv, line 3: there are no runs"),
   )
+}
+
+test "a loop of feeders is a mistake, even if their loads are blank" with scenarios {
+  runs: List<Str> = [
+    "hall,supply,10,5,conduit,30,0",
+    "east,west,10,,conduit,30,0",
+    "west,east,10,,conduit,30,0",
+  ]
+  message = "runs.csv, line 3: run east never reaches the supply, since its feeders form a loop"
+  expect_outcome(runs_sheet(runs), refusal(2, message))
 }
 
 // Adds `count` to every line number in the text.
@@ -279,6 +326,18 @@ test "two ditto marks are a mistake, and don't swallow a run" with scenarios {
   expect_outcome(runs_with_notes(`"`, `"`), expected)
 }
 
+test "ditto marks that share a row among several cells are a mistake too" with scenarios {
+  text = """
+    run,fed_from,length_m,load_a,method,ambient_c,bundled_with,floor,type,note
+    m,supply,5,,conduit,30,0,x,y,z
+    a,m,5,19,conduit,30,0,x,",z
+    b,m,5,28,conduit,30,0,",","
+
+    """
+  expected = refusal(2, "runs.csv, line 3: a quoted cell seems to hold a whole row")
+  expect_outcome(runs_file(text), expected)
+}
+
 test "a note may have a line break or a row's worth of commas" with scenarios {
   expect_outcome(
     runs_with_notes("\"rooms 1,2,3,4\nand 5,6,7,8\"", `"rooms 1,2,3,4,5,6,7,8,9"`),
@@ -319,6 +378,15 @@ test "names the runs and prints no schedule if a value is missing" with scenario
         run lamp: grouping.csv has no factor for a cable bundled with 2 by method C
       """)
   })
+}
+
+test "a run is refused if no cable carries its breaker after derating" with scenarios {
+  rows = office_plus(cables: large_cables, breakers: "M100,100\n")
+  expected = refusal(1, """
+    there is no schedule, because:
+      run kiln: its load of 70 A needs a 100 A breaker, but no cable carries more than 94.43 A after derating
+    """)
+  expect_outcome(runs_sheet(["kiln,supply,10,70,conduit,50,0"]), expected, rows)
 }
 
 const loft = "loft,supply,10,14,conduit,48,0"
@@ -369,6 +437,21 @@ test "a run is still named if its method has factors but no cables" with scenari
 
 // ## Coordination
 
+test "a feeder is refused if none of its breakers coordinates with a branch's" with scenarios {
+  runs = runs_sheet(["board,supply,10,35,conduit,30,0", "oven,board,10,28,conduit,30,0"])
+  rows = TableRows {
+    ..office_tables,
+    breakers: "B16,16\nB32,32\nC40,40\n",
+    coordination: "C40,B16\n",
+  }
+
+  expected = refusal(1, """
+    there is no schedule, because:
+      run board: no breaker that suits it (C40) coordinates with one that suits its branch oven (B32, C40)
+    """)
+  expect_outcome(runs, expected, rows)
+}
+
 test "coordination.csv is refused if its headings are swapped" with scenarios {
   runs = runs_sheet(["main,supply,10,30,conduit,30,0", "lamp,main,10,5,conduit,30,0"])
   with_files(runs, office_tables, () => {
@@ -398,6 +481,27 @@ test "a pair may have equal ratings, or the same breaker twice" with scenarios {
 
       """)
   })
+}
+
+// ## Voltage drop
+
+test "a drop may equal the limit, and the least bit more takes a larger cable" with scenarios {
+  runs = runs_sheet(["at,supply,10,10,conduit,30,0", "over,supply,10.0001,10,conduit,30,0"])
+  expected = csv_schedule("""
+    at,supply,1.5,B10,10,10,16.50,2.900,smallest size
+    over,supply,2.5,B10,10,10,23.00,1.801,voltage drop to over
+
+    """)
+  expect_outcome(runs, expected, office_plus(breakers: "B10,10\n"), "2.9V --csv")
+}
+
+test "an outlet is refused if it's over the limit with the best cables" with scenarios {
+  runs = runs_sheet(["gate,supply,500,20,conduit,30,0"])
+  expected = refusal(1, """
+    there is no schedule, because:
+      run gate: the drop from the supply is 9.300 V with the best cables all the way, and the limit is 9.2 V
+    """)
+  expect_outcome(runs, expected, office_plus(cables: large_cables))
 }
 
 // ## Restricted sizes and breakers
