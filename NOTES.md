@@ -25,9 +25,6 @@
 - Names of runs, breakers and methods are matched exactly, including case. Column names aren't.
 - Several runs may be fed from the supply, and their breakers have nothing above to coordinate with.
   To coordinate with a main breaker, give it a run of length 0.
-- A length or a load may be 0.
-- A file's last line needs no line ending, so a file that's cut short inside its last cell is read as
-  it stands, with no warning.
 - A sum above 1,000,000 A is the same mistake as that figure written in, on the first such line of the
   file. The message goes on to give the run and the sum.
 - Blank loads are looked at once the runs form a tree. The first on a run that feeds nothing is
@@ -45,11 +42,7 @@
   that no breaker is rated for its load only if that's true of the whole table.
 - A refusal for capacity says "no allowed cable" if that run has any of the three sizes filled.
 - What a run's restriction costs in drop goes by its sizes alone, whatever they carry.
-- cables.csv may have methods that no run uses. So a row there whose method is misspelled isn't a
-  mistake, and its size just isn't offered to the method that was meant.
 - Between breakers of the same rating, the first in breakers.csv that works is chosen.
-- A feeder takes the lowest breaker that works, even if that puts a 5 A branch on 32 A where another
-  would allow 6 A.
 - Every line number in a message is the file's own, counting blank lines and line breaks inside cells.
   A row of several lines goes by its first, and "there are no runs" gives the header's.
 - Ditto marks can share a row among several cells, as `x,",z` above `",","` does. So the cells of a row
@@ -61,8 +54,6 @@
   covers the load, unless the constraint is already "coordination".
 - Since drops are rounded up, one may print just above a limit that has more than three decimals.
 - "Voltage drop to" names the outlet with the most drop at or below the run, and the first in a tie.
-- A feeder with less load than one of its branches gets a warning, and is still sized as given.
-  One that's only below their sum, however far, gets none, since only the engineer knows the diversity.
 - Problems come in three rounds: what each run lacks on its own, then coordination, then voltage
   drop. The first round that has any reports them together. A mistake in a file is reported alone.
 - For coordination, the feeder is named, with each branch that rules out all of its breakers. The
