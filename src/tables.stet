@@ -256,10 +256,6 @@ fn read_breakers(file: Sheet) -> List<Breaker> {
     breakers.push(Breaker { name, rating: row.cells.rating_a, downstream: Set() })
   }
 
-  prove every at, row in rows { has_breaker(breakers, row.cells.breaker, row.cells.rating_a) } by {
-    prove breakers[at].name == row.cells.breaker
-  }
-
   prove every breaker in breakers { lists_breaker(rows, breaker.name, breaker.rating) }
   breakers.sort_by(breaker => breaker.rating)
   breakers

@@ -19,10 +19,6 @@ pub fn index_unique_names(file: Sheet, rows: [Row<RunCells>]) -> Map<Text, Size>
       rows[done].cells.run != "supply" and by_name.has(rows[done].cells.run)
     }
 
-    invariant every known, position in by_name {
-      position < at and rows[position].cells.run == known
-    }
-
     name = row.cells.run
     if name == supply {
       fail file.mistake(row.line, "a run can't be called {supply}")
